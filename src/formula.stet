@@ -30,6 +30,42 @@ pub fn Formula.add(edit self, ingredient: Ingredient) {
   @ingredients.push(ingredient)
 }
 
+pub spec fn Formula.has(self, ink: InkId) -> Bool {
+  any ingredient in @ingredients { ingredient.ink == ink }
+}
+
+pub spec fn Formula.parts_of(self, ink: InkId) -> Int { parts_in(@ingredients, ink) }
+
+spec fn parts_in(ingredients: [Ingredient], ink: InkId) -> Int {
+  ingredients.sum(ingredient => if ingredient.ink == ink { ingredient.parts } else { 0 })
+}
+
+// Returns this formula's parts of each ink in `recipe`, in the recipe's order, or none if it has an
+// ink that the recipe doesn't.
+pub fn Formula.lined_up_with(self, recipe: Formula) -> List<Parts>? {
+  claim (result is not none) == every ingredient in @ingredients { recipe.has(ingredient.ink) }
+  claim if result is some(parts) {
+    parts.size == recipe.ingredients.size
+      and parts.sum() == @total
+      and every i in 0..parts.size { parts[i] == @parts_of(recipe.ingredients[i].ink) }
+  }
+
+  var parts = List.filled(recipe.ingredients.size, Parts(0))
+  for at, ingredient in @ingredients {
+    invariant parts.size == recipe.ingredients.size
+    invariant parts.sum() == @ingredients[..at].sum(done => done.parts)
+    invariant every done in @ingredients[..at] { recipe.has(done.ink) }
+    invariant every i in 0..parts.size {
+      parts[i] == parts_in(@ingredients[..at], recipe.ingredients[i].ink)
+    }
+
+    position = try recipe.ingredients.find_where(wanted => wanted.ink == ingredient.ink)
+    parts[position] += ingredient.parts
+  }
+
+  parts
+}
+
 test "an ink can't be added twice, or take the total past its limit" {
   var formula = Formula.new(Ingredient { ink: 0, parts: 99_999_999_999 })
   expect formula.add(Ingredient { ink: 0, parts: 1 }) fails :repeated_ink

@@ -1,47 +1,180 @@
-// Scales a recipe to a job.
-import ./formula { Formula, InkId }
+// Scales a recipe to a job, from base inks alone or on top of a leftover.
+//
+// Exact shares are fractions, so they're compared here after multiplying by the totals of both
+// formulas. Weights are in tenths of a gram.
+import ./formula { Formula, InkId, Parts }
 import ./grams { Batch, Grams, Tenths }
 import ./rounding
 
-// A base ink to weigh out.
-pub data Addition { ink: InkId, weight: Grams }
+// What's in a tub.
+pub data Leftover { formula: Formula, weight: Grams }
+
+// A base ink to weigh out. `is_in_leftover` says whether the leftover brings some of it too.
+pub data Addition { ink: InkId, weight: Grams, is_in_leftover: Bool }
 
 // What to put on the scale. There's an addition for each of the recipe's inks, in its order.
-pub type Mix { pub readonly batch: Batch, pub readonly additions: List<Addition> }
+pub type Mix {
+  pub readonly batch: Batch,
+  pub readonly from_leftover: Grams,
+  pub readonly additions: List<Addition>,
+}
   // The weights come to exactly the batch weight.
-  claim @additions.sum(addition => addition.weight.units) == @batch.units
+  claim @from_leftover.units + @additions.sum(addition => addition.weight.units) == @batch.units
 
 // Returns the mix that makes a recipe from base inks alone.
 pub fn fresh(recipe: Formula, batch: Batch) -> Mix {
-  claim result.batch == batch and result.additions.size == recipe.ingredients.size
+  claim result.batch == batch and result.from_leftover == 0
+  claim result.additions.size == recipe.ingredients.size
 
-  // Each ink is within 0.1 g of its exact share. Both sides are multiplied by the recipe's total.
+  // Each ink is within 0.1 g of its exact share.
   claim every i, ingredient in recipe.ingredients {
     result.additions[i].ink == ingredient.ink
       and (result.additions[i].weight.units * recipe.total - batch.units * ingredient.parts).abs()
         < recipe.total
   }
 
-  var exact = List<i128>()
-  for at, ingredient in recipe.ingredients {
-    invariant exact.sum() == batch.units * recipe.ingredients[..at].sum(done => done.parts)
-    invariant exact.size == at
-    invariant every i in 0..at { exact[i] == batch.units * recipe.ingredients[i].parts }
+  top_up(
+    recipe,
+    batch,
+    used: 0,
+    held: List.filled(recipe.ingredients.size, Parts(0)),
+    held_total: 1,
+  )
+}
 
-    exact.push(i128(batch.units) * ingredient.parts)
+// Whether `tenths` of the leftover can go into the batch with nothing to take out afterward:
+// there's that much of it, and it brings no foreign ink and no more of any ink than the batch
+// should have.
+spec fn can_go_in(leftover: Leftover, tenths: Int, recipe: Formula, batch: Batch) -> Bool {
+  tenths <= leftover.weight.units
+    and every held in leftover.formula.ingredients { recipe.has(held.ink) }
+    and every wanted in recipe.ingredients {
+      tenths * leftover.formula.parts_of(wanted.ink) * recipe.total
+        <= batch.units * wanted.parts * leftover.formula.total
+    }
+}
+
+// Whether each ink is within 0.1 g of its exact share, counting what came from the leftover.
+spec fn makes(mix: Mix, recipe: Formula, leftover: Formula) -> Bool {
+  mix.additions.size == recipe.ingredients.size and every i, wanted in recipe.ingredients {
+    added = mix.additions[i].weight.units * (recipe.total * leftover.total)
+    brought = mix.from_leftover.units * leftover.parts_of(wanted.ink) * recipe.total
+    share = mix.batch.units * wanted.parts * leftover.total
+    mix.additions[i].ink == wanted.ink
+      and (added + brought - share).abs() < recipe.total * leftover.total
+  }
+}
+
+// Returns the mix that uses as much of the leftover as it can, or none if adding ink to it can't
+// reach the recipe.
+pub fn from_leftover(recipe: Formula, batch: Batch, leftover: Leftover) -> Mix? {
+  claim if result is some(mix) {
+    mix.batch == batch
+      and mix.from_leftover > 0
+      and can_go_in(leftover, mix.from_leftover.units, recipe, batch)
+      and makes(mix, recipe, leftover.formula)
   }
 
-  tenths = rounding.round_shares(exact, recipe.total, batch.units)
+  // No leftover is passed over, and not another 0.1 g of it would fit.
+  claim match result {
+    none => not can_go_in(leftover, 1, recipe, batch)
+    some(mix) => not can_go_in(leftover, mix.from_leftover.units + 1, recipe, batch)
+  }
+
+  held = try leftover.formula.lined_up_with(recipe)
+  used = most_that_fits(recipe, batch, leftover.weight, held, leftover.formula.total)
+  if used == 0 { return none }
+  top_up(recipe, batch, used, held, leftover.formula.total)
+}
+
+// Returns the smallest batch that uses all of the leftover, or none if there's no such batch.
+pub fn batch_to_use_up(recipe: Formula, leftover: Leftover) -> Batch? {
+  held = try leftover.formula.lined_up_with(recipe)
+  var tenths = i128(0)
+  for at, wanted in recipe.ingredients {
+    brought = i128(leftover.weight.units) * held[at] * recipe.total
+    per_tenth = i128(wanted.parts) * leftover.formula.total
+    tenths = max(tenths, (brought + per_tenth - 1) / per_tenth)
+  }
+
+  Batch.of(Tenths.units(try Int.of(tenths)))
+}
+
+// In the rest of this file, `held[i] / held_total` of the leftover is the recipe's ink i.
+spec fn fits(tenths: Int, recipe: Formula, batch: Batch, held: [Parts], held_total: Int) -> Bool {
+  every i in 0..held.size {
+    tenths * held[i] * recipe.total <= batch.units * recipe.ingredients[i].parts * held_total
+  }
+}
+
+fn most_that_fits(
+  recipe: Formula,
+  batch: Batch,
+  available: Grams,
+  held: [Parts],
+  held_total: Parts,
+) -> Grams {
+  proved require held.size == recipe.ingredients.size
+  claim result <= available and fits(result.units, recipe, batch, held, held_total)
+  claim result == available or not fits(result.units + 1, recipe, batch, held, held_total)
+
+  var most = available
+  for at, wanted in recipe.ingredients {
+    invariant most <= available and fits(most.units, recipe, batch, held[..at], held_total)
+    invariant most == available or not fits(most.units + 1, recipe, batch, held[..at], held_total)
+
+    share = i128(batch.units) * wanted.parts * held_total
+    per_tenth = i128(held[at]) * recipe.total
+    if per_tenth * most.units > share { most = Tenths.units(Int(share / per_tenth)) }
+  }
+
+  most
+}
+
+// Returns the mix that adds base inks to `used` of the leftover.
+fn top_up(recipe: Formula, batch: Batch, used: Grams, held: [Parts], held_total: Parts) -> Mix {
+  proved require held.size == recipe.ingredients.size and held_total > 0
+  proved require used == 0 or held.sum() == held_total
+  proved require fits(used.units, recipe, batch, held, held_total)
+  claim result.batch == batch and result.from_leftover == used
+  claim result.additions.size == recipe.ingredients.size
+  claim every i, wanted in recipe.ingredients {
+    added = result.additions[i].weight.units * (recipe.total * held_total)
+    brought = used.units * held[i] * recipe.total
+    share = batch.units * wanted.parts * held_total
+    result.additions[i].ink == wanted.ink
+      and (added + brought - share).abs() < recipe.total * held_total
+  }
+
+  var lacking = List<i128>()
+  for at, wanted in recipe.ingredients {
+    invariant lacking.size == at
+    invariant lacking.sum()
+      == batch.units * recipe.ingredients[..at].sum(done => done.parts) * held_total
+        - used.units * held[..at].sum() * recipe.total
+    invariant every i in 0..at {
+      lacking[i]
+        == batch.units * recipe.ingredients[i].parts * held_total
+          - used.units * held[i] * recipe.total
+    }
+
+    share = i128(batch.units) * wanted.parts * held_total
+    brought = i128(used.units) * held[at] * recipe.total
+    lacking.push(share - brought)
+  }
+
+  tenths = rounding.round_shares(lacking, i128(recipe.total) * held_total, batch.units - used.units)
   var additions = List<Addition>()
-  for at, ingredient in recipe.ingredients {
-    invariant additions.sum(addition => addition.weight.units) == tenths[..at].sum()
+  for at, wanted in recipe.ingredients {
     invariant additions.size == at
+    invariant additions.sum(addition => addition.weight.units) == tenths[..at].sum()
     invariant every i in 0..at {
       additions[i].ink == recipe.ingredients[i].ink and additions[i].weight.units == tenths[i]
     }
 
-    additions.push(Addition { ink: ingredient.ink, weight: Tenths.units(tenths[at]) })
+    weight = Tenths.units(tenths[at])
+    additions.push(Addition { ink: wanted.ink, weight, is_in_leftover: held[at] > 0 })
   }
 
-  Mix { batch, additions }
+  Mix { batch, from_leftover: used, additions }
 }
