@@ -1,0 +1,51 @@
+// What the shop knows and has: its base inks, past recipes, measured swatches and leftover tubs.
+import ./color { Difference, Lab }
+import ./formula { Formula }
+import ./grams { Grams }
+import ./mix { Leftover }
+
+pub data Ink { name: Text, stock: Grams }
+pub data Recipe { name: Text, formula: Formula }
+
+// A position in the shop's list of recipes.
+pub type RecipeId = Size
+
+// A recipe as it came out on one fabric. A recipe has no color apart from its swatches.
+pub data Swatch { recipe: RecipeId, fabric: Text, color: Lab }
+
+pub data Tub { name: Text, recipe: RecipeId, leftover: Leftover }
+
+pub data Shop { inks: List<Ink>, recipes: List<Recipe>, swatches: List<Swatch>, tubs: List<Tub> }
+
+pub data Match { swatch: Swatch, difference: Difference }
+
+// Returns each fabric and how many recipes were measured on it, in the order that they first
+// appear.
+pub fn Shop.fabrics(self) -> List<(Text, Int)> {
+  var counts = Map<Text, Int>()
+  for swatch in @swatches { counts.increment(swatch.fabric) }
+  counts.map((fabric, count) => (fabric, count))
+}
+
+// Returns the swatches on this fabric, from the closest to the wanted color to the farthest.
+pub fn Shop.closest(self, wanted: Lab, fabric: Str) -> List<Match> {
+  // Each result was measured on this fabric, and is one of the shop's own measurements.
+  claim every found in result {
+    found.swatch.fabric == fabric and any swatch in @swatches { identical(swatch, found.swatch) }
+  }
+
+  // None is left out, and the closest come first.
+  claim result.size == @swatches.count(swatch => swatch.fabric == fabric)
+  claim every swatch in @swatches {
+    if swatch.fabric == fabric {
+      any found in result { identical(swatch, found.swatch) }
+    }
+  }
+
+  claim every i in 1..result.size { result[i - 1].difference <= result[i].difference }
+
+  @swatches
+    .filter(swatch => swatch.fabric == fabric)
+    .map(swatch => Match { swatch, difference: color.difference(wanted, swatch.color) })
+    .sorted_by(found => found.difference.units)
+}
