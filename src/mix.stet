@@ -45,7 +45,7 @@ pub fn fresh(recipe: Formula, batch: Batch) -> Mix {
 // Whether `tenths` of the leftover can go into the batch with nothing to take out afterward:
 // there's that much of it, and it brings no foreign ink and no more of any ink than the batch
 // should have.
-spec fn can_go_in(leftover: Leftover, tenths: Int, recipe: Formula, batch: Batch) -> Bool {
+pub spec fn can_go_in(leftover: Leftover, tenths: Int, recipe: Formula, batch: Batch) -> Bool {
   tenths <= leftover.weight.units
     and every held in leftover.formula.ingredients { recipe.has(held.ink) }
     and every wanted in recipe.ingredients {
@@ -55,7 +55,7 @@ spec fn can_go_in(leftover: Leftover, tenths: Int, recipe: Formula, batch: Batch
 }
 
 // Whether each ink is within 0.1 g of its exact share, counting what came from the leftover.
-spec fn makes(mix: Mix, recipe: Formula, leftover: Formula) -> Bool {
+pub spec fn makes(mix: Mix, recipe: Formula, leftover: Formula) -> Bool {
   mix.additions.size == recipe.ingredients.size and every i, wanted in recipe.ingredients {
     added = mix.additions[i].weight.units * (recipe.total * leftover.total)
     brought = mix.from_leftover.units * leftover.parts_of(wanted.ink) * recipe.total

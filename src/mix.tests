@@ -1,15 +1,5 @@
 import ./formula { Ingredient }
-
-// Ink i gets `parts[i]`, and is left out if that's 0.
-fn formula_of(parts: [Int]) -> Formula {
-  ingredients = List
-    .filled_by(parts.size, ink => ink)
-    .filter(ink => parts[ink] > 0)
-    .map(ink => Ingredient { ink, parts: parts[ink] })
-  var built = Formula.new(ingredients[0])
-  for ingredient in ingredients[1..] { built.add(ingredient) }
-  built
-}
+import ./helpers { formula_of }
 
 fn Mix.weights(self) -> List<Grams> { @additions.map(addition => addition.weight) }
 

@@ -1,0 +1,88 @@
+// Decides which mixes can be made from what's on the shelf.
+import ./formula { Formula, InkId }
+import ./grams { Batch, Grams }
+import ./mix { Addition, Mix }
+import ./shop { Ink, Shop }
+
+// Why an ink can't go into a mix. `too_little` means that its share rounds to nothing, so the batch
+// would be missing one of the recipe's inks.
+pub type Obstacle = short_by(Grams) | too_little
+
+pub fn obstacle(addition: Addition, stock: Grams) -> Obstacle? {
+  if addition.weight > stock { return :short_by(addition.weight - stock) }
+  if addition.weight == 0 and not addition.is_in_leftover { :too_little } else { none }
+}
+
+spec fn is_in_stock(plan: Mix, inks: [Ink]) -> Bool {
+  every addition in plan.additions {
+    inks.get(addition.ink) is some(ink) and addition.weight <= ink.stock
+  }
+}
+
+// Returns each ink that's in the way of a mix, and why.
+pub fn obstacles(plan: Mix, inks: [Ink]) -> List<(InkId, Obstacle)> {
+  claim if result.is_empty() { is_in_stock(plan, inks) }
+
+  var found = List<(InkId, Obstacle)>()
+  for addition in plan.additions {
+    if obstacle(addition, inks[addition.ink].stock) is some(why) { found.push((addition.ink, why)) }
+  }
+
+  found
+}
+
+// Whether a recipe can be made. If it can't, this has what's in the way of mixing it fresh.
+pub type Supply = with_leftover | fresh | blocked(List<(InkId, Obstacle)>)
+
+pub fn supply(stocked: Shop, recipe: Formula, batch: Batch) -> Supply {
+  claim if result is :fresh { is_in_stock(mix.fresh(recipe, batch), stocked.inks) }
+  claim if result is :with_leftover {
+    any tub in stocked.tubs {
+      mix.from_leftover(recipe, batch, tub.leftover) is some(plan)
+        and is_in_stock(plan, stocked.inks)
+    }
+  }
+
+  for tub in stocked.tubs {
+    plan = mix.from_leftover(recipe, batch, tub.leftover) else continue
+    if obstacles(plan, stocked.inks).is_empty() { return :with_leftover }
+  }
+
+  in_the_way = obstacles(mix.fresh(recipe, batch), stocked.inks)
+  if in_the_way.is_empty() { :fresh } else { :blocked(in_the_way) }
+}
+
+// One way to make a recipe. `tub` is a position in the shop's tubs, or none for a fresh mix.
+pub data Way { tub: Size?, plan: Mix, obstacles: List<(InkId, Obstacle)> }
+
+// Returns the fresh mix, and one for each tub that can be turned into the recipe. Those that can be
+// made come first, and then those that use the most leftover.
+pub fn ways(stocked: Shop, recipe: Formula, batch: Batch) -> List<Way> {
+  claim every way in result { is_sound(way, stocked, recipe, batch) }
+
+  plain = mix.fresh(recipe, batch)
+  var found: List<Way> = [Way { tub: none, plan: plain, obstacles: obstacles(plain, stocked.inks) }]
+  for at, tub in stocked.tubs {
+    invariant every way in found { is_sound(way, stocked, recipe, batch) }
+
+    plan = mix.from_leftover(recipe, batch, tub.leftover) else continue
+    found.push(Way { tub: at, plan, obstacles: obstacles(plan, stocked.inks) })
+  }
+
+  found.sorted_by(way => (not way.obstacles.is_empty(), -way.plan.from_leftover.units))
+}
+
+// Whether a way is for this batch, starts from the tub that it names, and has an obstacle if the
+// shelf is short.
+spec fn is_sound(way: Way, stocked: Shop, recipe: Formula, batch: Batch) -> Bool {
+  is_from_its_tub = match way.tub {
+    none => way.plan.from_leftover == 0
+    some(at) => stocked.tubs.get(at) is some(tub)
+      and mix.can_go_in(tub.leftover, way.plan.from_leftover.units, recipe, batch)
+      and mix.makes(way.plan, recipe, tub.leftover.formula)
+  }
+
+  way.plan.batch == batch
+    and is_from_its_tub
+    and (not way.obstacles.is_empty() or is_in_stock(way.plan, stocked.inks))
+}

@@ -1,0 +1,55 @@
+import ./helpers { formula_of }
+import ./mix { Leftover }
+import ./shop { Tub }
+
+fn shop_with(stocks: [Grams], tubs: [(List<Int>, Grams)]) -> Shop {
+  Shop {
+    inks: stocks.map(stock => Ink { name: "ink", stock }),
+    recipes: [],
+    swatches: [],
+    tubs: tubs.map(((parts, weight)) => {
+      Tub { name: "tub", recipe: 0, leftover: Leftover { formula: formula_of(parts), weight } }
+    }),
+  }
+}
+
+test "exactly enough ink is enough, and 0.1 g less isn't" {
+  recipe = formula_of([3, 1])
+  expect supply(shop_with([75, 25], []), recipe, 100) == :fresh
+  expect supply(shop_with([75, 24.9], []), recipe, 100) == :blocked([(1, :short_by(0.1))])
+}
+
+test "a leftover can make up for an ink that has run out" {
+  expect supply(shop_with([75, 0], [([1, 1], 50)]), formula_of([3, 1]), 100) == :with_leftover
+}
+
+test "a leftover doesn't count if what it needs added isn't there" {
+  stocked = shop_with([75, 0], [([1, 1], 40)])
+  expect supply(stocked, formula_of([3, 1]), 100) == :blocked([(1, :short_by(25))])
+}
+
+test "a batch can't be made if one of its inks would be too little to weigh" {
+  recipe = formula_of([9999, 1])
+  expect supply(shop_with([5000, 5], []), recipe, 100) == :blocked([(1, :too_little)])
+  expect supply(shop_with([5000, 5], []), recipe, 1000) == :fresh
+  expect supply(shop_with([0, 0], [([9999, 1], 100)]), recipe, 100) == :with_leftover
+}
+
+test "ways that can be made come first, and then those that use more leftover" {
+  stocked = shop_with([1000, 10, 1000], [([1], 70), ([1, 1], 30), ([1, 1, 1], 500), ([1, 1], 40)])
+  expect ways(stocked, formula_of([3, 1]), 100).map(way => way.tub) == [3, 1, 0, none]
+}
+
+type Few = Int where 1 <= it <= 9
+type Little = Grams where it <= 60
+
+test "the list and the opened recipe agree" (stocks: [Little; 2], tubs: List<([Few; 2], Little)>) {
+  stocked = shop_with(stocks, tubs.map(((parts, weight)) => (copy parts[..], weight)))
+  recipe = formula_of([2, 1])
+  best = ways(stocked, recipe, 60)[0]
+  match supply(stocked, recipe, 60) {
+    :with_leftover => expect best.obstacles.is_empty() and best.tub is not none
+    :fresh => expect best.obstacles.is_empty() and best.tub is none
+    :blocked(_) => expect not best.obstacles.is_empty()
+  }
+}
