@@ -1,0 +1,162 @@
+// Reads a shop from the four spreadsheets that the printer keeps.
+import csv
+import unicode
+import ./color
+import ./formula { Formula, Ingredient, Parts }
+import ./grams { Grams }
+import ./mix { Leftover }
+import ./shop { Ink, Recipe, Shop, Swatch, Tub }
+
+pub type Sheet = inks | recipes | swatches | tubs
+
+pub fn Sheet.file(self) -> Text { "{@name}.csv" }
+
+// The text of each sheet, as CSV.
+pub data Sheets { inks: Text, recipes: Text, swatches: Text, tubs: Text }
+
+// `row` is the number that a spreadsheet shows beside the row.
+pub data Mistake { sheet: Sheet, row: Size, message: Text }
+
+// Fails at the first mistake, since a recipe with a row left out would be mixed wrong.
+pub fn Sheets.to_shop(self) -> Shop {
+  (inks, ink_names) = read_inks(@inks)
+  (recipes, recipe_names) = read_recipes(@recipes, ink_names)
+  swatches = read_swatches(@swatches, recipe_names)
+  tubs = read_tubs(@tubs, recipes, recipe_names)
+  Shop { inks, recipes, swatches, tubs }
+}
+
+fn read_inks(text: Str) -> (List<Ink>, Names) {
+  var inks = List<Ink>(), names = Names { sheet: :inks }
+  for row in rows(:inks, text, ["ink", "grams"]) {
+    names.add(row, row.cell("ink"))
+    inks.push(Ink { name: row.cell("ink"), stock: row.weight() })
+  }
+
+  (inks, names)
+}
+
+fn read_recipes(text: Str, inks: Names) -> (List<Recipe>, Names) {
+  var recipes = List<Recipe>(), names = Names { sheet: :recipes }
+  for row in rows(:recipes, text, ["recipe", "ink", "parts"]) {
+    name = row.cell("recipe")
+    ingredient = Ingredient { ink: inks.look_up(row, row.cell("ink")), parts: row.parts() }
+    if names.find(name) is some(known) {
+      recipes[known].formula.add(ingredient) catch refusal {
+        fail row.mistake(match refusal {
+          :repeated_ink => "\"{name}\" already has \"{row.cell("ink")}\""
+          :too_large => "the parts of \"{name}\" come to more than 10,000,000"
+        })
+      }
+    } else {
+      names.add(row, name)
+      recipes.push(Recipe { name, formula: Formula.new(ingredient) })
+    }
+  }
+
+  (recipes, names)
+}
+
+fn read_swatches(text: Str, recipes: Names) -> List<Swatch> {
+  var swatches = List<Swatch>(), spellings = Map<Text, Text>(), measured = Set<(Size, Text)>()
+  for row in rows(:swatches, text, ["recipe", "fabric", "color"]) {
+    recipe = recipes.look_up(row, row.cell("recipe"))
+    typed = row.cell("fabric")
+    fabric = copy spellings.get_or_insert(unicode.name_key(typed), typed)
+    if not measured.add((recipe, fabric)) {
+      fail row.mistake("\"{row.cell("recipe")}\" already has a color on \"{fabric}\"")
+    }
+
+    reading = color.parse_measured(row.cell("color"))
+      else fail row.misfit("color", "L*a*b* such as 48 -30 -9, or hex such as #008080")
+    swatches.push(Swatch { recipe, fabric, color: reading })
+  }
+
+  if swatches.is_empty() {
+    fail Mistake { sheet: :swatches, row: 2, message: "there are no measured colors to search" }
+  }
+
+  swatches
+}
+
+fn read_tubs(text: Str, recipes: [Recipe], recipe_names: Names) -> List<Tub> {
+  var tubs = List<Tub>(), names = Names { sheet: :tubs }
+  for row in rows(:tubs, text, ["tub", "recipe", "grams"]) {
+    names.add(row, row.cell("tub"))
+    recipe = recipe_names.look_up(row, row.cell("recipe"))
+    leftover = Leftover { formula: recipes[recipe].formula, weight: row.weight() }
+    tubs.push(Tub { name: row.cell("tub"), recipe, leftover })
+  }
+
+  tubs
+}
+
+// The names that a sheet defines, and the position of each.
+type Names { sheet: Sheet, positions: Map<Text, Size> = Map() }
+
+fn Names.find(self, name: Str) -> Size? { @positions.get(unicode.name_key(name)) }
+
+fn Names.add(edit self, row: Row, name: Str) {
+  if @find(name) is not none { fail row.mistake("\"{name}\" is listed twice") }
+  @positions[unicode.name_key(name)] = @positions.size
+}
+
+fn Names.look_up(self, row: Row, name: Str) -> Size {
+  @find(name) else fail row.mistake("\"{name}\" isn't in {@sheet.file()}")
+}
+
+type Row { sheet: Sheet, number: Size, cells: Map<Text, Text> }
+
+// Returns the rows that have anything in these columns, each of which must then be filled in.
+fn rows(sheet: Sheet, text: Str, columns: [Str]) -> List<Row> {
+  var found = List<Row>()
+  {
+    var reader = csv.named_reader(text, csv.guess_separator(text))
+    reader.rename_columns(name => unicode.name_key(name))
+    if columns.first_where(column => not reader.names.has(column)) is some(missing) {
+      fail Mistake { sheet, row: 1, message: "there's no column headed \"{missing}\"" }
+    }
+
+    while reader.next() {
+      var row = Row { sheet, number: reader.row_number, cells: Map() }
+      for column in columns {
+        row.cells[column] = unicode.trim(reader.get(column) else panic("the header was checked"))
+      }
+
+      if row.cells.all((_, cell) => cell.is_empty()) { continue }
+      if columns.first_where(column => row.cell(column).is_empty()) is some(blank) {
+        fail row.mistake("\"{blank}\" is blank")
+      }
+
+      found.push(row)
+    }
+  } catch csv.ParseError(problem) {
+    fail Mistake { sheet, row: problem.line, message: "{problem.kind.message()}" }
+  }
+
+  found
+}
+
+fn Row.cell(self, column: Str) -> Str { @cells.get(column) else panic("{column} wasn't read") }
+
+fn Row.weight(self) -> Grams {
+  grams.parse(@cell("grams")) else fail @misfit("grams", "a weight from 0 to 10000000, to 0.1 g")
+}
+
+type WrittenParts = Decimal(4)
+
+fn Row.parts(self) -> Parts {
+  if WrittenParts.read(@cell("parts")) is some(written)
+      and Parts.of(written.units) is some(parts)
+      and parts > 0 {
+    return parts
+  }
+
+  fail @misfit("parts", "a number from 0.0001 to 10000000, with at most four decimals")
+}
+
+fn Row.mistake(self, message: Str) -> Mistake { Mistake { sheet: @sheet, row: @number, message } }
+
+fn Row.misfit(self, column: Str, expected: Str) -> Mistake {
+  @mistake("\"{@cell(column)}\" should be {expected}")
+}

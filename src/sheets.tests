@@ -1,0 +1,85 @@
+const good = Sheets {
+  inks: "ink,grams\nWhite,1.5kg\nBlue,0\n",
+  recipes: "recipe,ink,parts\nSky,White,90\nSnow,White,1\nSky,Blue,10.5\n",
+  swatches: "recipe,fabric,color\nSky,Black,60 -10 -30\nSky,White,#88ccff\nSnow, black ,90 0 0\n",
+  tubs: "tub,recipe,grams\nT1,sky,250.5\n",
+}
+
+// Returns what's reported when a row is added to a sheet.
+fn complaint(sheet: Sheet, row: Str) -> Text {
+  var changed = good
+  match sheet {
+    :inks => changed.inks.add(row)
+    :recipes => changed.recipes.add(row)
+    :swatches => changed.swatches.add(row)
+    :tubs => changed.tubs.add(row)
+  }
+
+  _ = changed.to_shop() catch mistake {
+    return "{mistake.sheet.file()} {mistake.row}: {mistake.message}"
+  }
+
+  "none"
+}
+
+test "the sheets are joined by name, whatever its case" {
+  loaded = good.to_shop()
+  expect loaded.inks == [Ink { name: "White", stock: 1500 }, Ink { name: "Blue", stock: 0 }]
+  expect loaded.recipes[0].formula.ingredients
+    == [Ingredient { ink: 0, parts: 900_000 }, Ingredient { ink: 1, parts: 105_000 }]
+  expect loaded.swatches.map(
+    swatch => (swatch.recipe, swatch.fabric, swatch.color.lightness.round())
+  ) == [(0, "Black", 60.0), (0, "White", 79.0), (1, "Black", 90.0)]
+  expect loaded.tubs[0].leftover == Leftover { formula: loaded.recipes[0].formula, weight: 250.5 }
+}
+
+test "a spreadsheet's habits are accepted" {
+  inks = "\u{feff}Notes;Grams ;INK\r\nnew drum;1500;White\r\n;;\r\n;0;\"Blue\"\r\n"
+  expect Sheets { ..good, inks }.to_shop() == good.to_shop()
+}
+
+test "a shop may have no tubs, but needs a swatch" {
+  expect Sheets { ..good, tubs: "tub,recipe,grams" }.to_shop().tubs.is_empty()
+  expect Sheets { ..good, swatches: "recipe,fabric,color" }.to_shop() fails Mistake {
+    sheet: :swatches,
+    ..,
+  }
+}
+
+test "a missing column is named" {
+  expect Sheets { ..good, inks: each("", "name,grams\nWhite,1") }.to_shop() fails Mistake {
+    sheet: :inks,
+    row: 1,
+    message: `there's no column headed "ink"`,
+  }
+}
+
+test "a name that isn't defined is refused" {
+  expect complaint(:recipes, "Sky,Bleu,1") == `recipes.csv 5: "Bleu" isn't in inks.csv`
+  expect complaint(:swatches, "Sea,Red,1 1 1") == `swatches.csv 5: "Sea" isn't in recipes.csv`
+  expect complaint(:tubs, "T2,Sea,1") == `tubs.csv 3: "Sea" isn't in recipes.csv`
+}
+
+test "nothing can be given twice" {
+  expect complaint(:inks, "white,1") == `inks.csv 4: "white" is listed twice`
+  expect complaint(:recipes, "Sky,Blue,1") == `recipes.csv 5: "Sky" already has "Blue"`
+  expect complaint(:swatches, "Sky,BLACK,1 1 1")
+    == `swatches.csv 5: "Sky" already has a color on "Black"`
+  expect complaint(:tubs, "T1,Sky,1") == `tubs.csv 3: "T1" is listed twice`
+}
+
+test "a color with no fabric is refused, and not given to the one above" {
+  expect complaint(:swatches, "Snow,,90 0 0") == `swatches.csv 5: "fabric" is blank`
+}
+
+test "a bad number or color is refused" {
+  expect complaint(:inks, "Red,-5").starts_with(`inks.csv 4: "-5" should be a weight`)
+  expect complaint(:recipes, "Snow,Blue,{each("0", "-1", "0.00001", "1e8")}").contains("should be")
+  expect complaint(:recipes, "Snow,Blue,10000000").contains("more than 10,000,000")
+  expect complaint(:swatches, "Snow,Red,white").contains("should be L*a*b*")
+  expect complaint(:tubs, "T2,Sky,1,500").starts_with("tubs.csv 3: ")
+}
+
+test "no row can crash the reader" (sheet: Sheet, cells: List<Text>) {
+  _ = complaint(sheet, cells.join(","))
+}
