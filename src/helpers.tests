@@ -1,5 +1,6 @@
 // What several modules' tests share.
 import ./formula { Formula, Ingredient }
+import ./sheets { Sheets }
 
 // Ink i gets `parts[i]`, and is left out if that's 0.
 pub fn formula_of(parts: [Int]) -> Formula {
@@ -10,4 +11,41 @@ pub fn formula_of(parts: [Int]) -> Formula {
   var built = Formula.new(ingredients[0])
   for ingredient in ingredients[1..] { built.add(ingredient) }
   built
+}
+
+pub const sample = Sheets {
+  inks: """
+    ink,grams
+    White,5000
+    Blue,1000
+    Green,50
+    Red,1000
+    """,
+  recipes: """
+    recipe,ink,parts
+    Harbor,White,60
+    Harbor,Blue,30
+    Harbor,Green,10
+    Lagoon,White,2
+    Lagoon,Green,1
+    Sky,White,1
+    Sky,Blue,1
+    Rose,White,4
+    Rose,Red,1
+    Bullseye,Blue,1
+    """,
+  swatches: """
+    recipe,fabric,color
+    Bullseye,White,#008080
+    Harbor,White,55 -35 -12
+    Rose,Black,60 40 5
+    Harbor,Black,46 -27 -10
+    Sky,Black,50 -10 -30
+    Lagoon,Black,48 -30 -7
+    """,
+  tubs: """
+    tub,recipe,grams
+    Pink tub,Rose,300
+    Sky tub,Sky,400
+    """,
 }

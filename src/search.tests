@@ -1,0 +1,33 @@
+import ./helpers { sample }
+
+fn teal_on(fabric: Str, batch: Batch) -> Search {
+  wanted = Wanted { name: "teal", color: color.parse_wanted("teal") else panic("that's a color") }
+  Search.new(Frozen.of(sample.to_shop()), Job { wanted, batch, fabric }, is_makeable_only: false)
+}
+
+fn Search.names(self) -> List<Text> {
+  @listings.value.map(listing => copy @recipe_of(listing.found.swatch).name)
+}
+
+test "each result says whether it can be made" {
+  search = teal_on("Black", 500)
+  expect search.names() == ["Lagoon", "Harbor", "Sky", "Rose"]
+  expect search.listings.value[0].supply == :blocked([(2, :short_by(116.7))])
+  expect search.listings.value[1].supply == :with_leftover
+}
+
+test "hiding what can't be made keeps the same recipe selected" {
+  var search = teal_on("Black", 500)
+  search.selected = 2
+  search.toggle_makeable_only()
+  expect search.names() == ["Harbor", "Sky", "Rose"] and search.selected == 1
+}
+
+test "a new amount changes what can be made" {
+  var search = teal_on("Black", 500)
+  search.toggle_makeable_only()
+  search.set_batch(150)
+  expect search.names() == ["Lagoon", "Harbor", "Sky", "Rose"] and search.selected == 1
+  search.set_batch(50_000)
+  expect search.names().is_empty() and search.selected == 0
+}
