@@ -53,7 +53,12 @@ pub fn supply(stocked: Shop, recipe: Formula, batch: Batch) -> Supply {
 }
 
 // One way to make a recipe. `tub` is a position in the shop's tubs, or none for a fresh mix.
-pub data Way { tub: Size?, plan: Mix, obstacles: List<(InkId, Obstacle)> }
+pub type Way {
+  pub readonly tub: Size?,
+  pub readonly plan: Mix,
+  pub readonly obstacles: List<(InkId, Obstacle)>,
+}
+  claim if @tub is none { @plan.from_leftover == 0 }
 
 // Returns the fresh mix, and one for each tub that can be turned into the recipe. Those that can be
 // made come first, and then those that use the most leftover.
@@ -76,7 +81,8 @@ pub fn ways(stocked: Shop, recipe: Formula, batch: Batch) -> List<Way> {
 // shelf is short.
 spec fn is_sound(way: Way, stocked: Shop, recipe: Formula, batch: Batch) -> Bool {
   is_from_its_tub = match way.tub {
-    none => way.plan.from_leftover == 0
+    // No leftover is used, so any formula will do for it.
+    none => way.plan.from_leftover == 0 and mix.makes(way.plan, recipe, recipe)
     some(at) => stocked.tubs.get(at) is some(tub)
       and mix.can_go_in(tub.leftover, way.plan.from_leftover.units, recipe, batch)
       and mix.makes(way.plan, recipe, tub.leftover.formula)

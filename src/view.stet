@@ -4,6 +4,7 @@ import extra/tui { Run }
 import ./app { App }
 import ./color
 import ./grams
+import ./recipe_view
 import ./search { Job, Listing, Search }
 import ./widgets { bad, bold, dim, good }
 
@@ -11,9 +12,14 @@ import ./widgets { bad, bold, dim, good }
 pub fn show(edit state: App) {
   if edit state.search is some(current) {
     job_line(current.job)
-    results(edit current)
-    if ui.is_pressed(:char('c'), help: "color") { state.ask(:color) }
-    if ui.is_pressed(:char('f'), help: "fabric") { state.ask(:fabric) }
+    if current.opened is some(open) {
+      recipe_view.show(edit current, copy open)
+    } else {
+      results(edit current)
+      if ui.is_pressed(:char('c'), help: "color") { state.ask(:color) }
+      if ui.is_pressed(:char('f'), help: "fabric") { state.ask(:fabric) }
+    }
+
     if ui.is_pressed(:char('a'), help: "amount") { state.ask(:amount) }
     if ui.is_pressed(:char('q'), help: "quit") { ui.quit() }
     if state.question is none { ui.key_help() } else { ui.label("") }
@@ -76,6 +82,7 @@ fn results(edit current: Search) {
     )
   })
 
+  if count > 0 and ui.is_pressed(:enter, help: "open") { current.open_selected() }
   filter_help = if current.is_makeable_only { "show all" } else { "makeable only" }
   if ui.is_pressed(:char('m'), help: filter_help) { current.toggle_makeable_only() }
 }

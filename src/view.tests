@@ -55,3 +55,68 @@ test "one answer can be changed and the others stay" {
   expect screen_after([teal_on_black, "a1.5kg\rcpink\r"]).contains("1,500.0 g of pink on Black")
   expect screen_after([teal_on_black, "cpink{escape}"]) == screen_after([teal_on_black])
 }
+
+const open_harbor = "{teal_on_black}{down}\r"
+
+test "an opened recipe starts from the leftover that can become it" {
+  screen = screen_after([open_harbor])
+  expect screen.contains("1 of 2 leftover tubs can be turned into it")
+  expect not screen.contains("Pink tub")
+  expect screen.contains("Sky tub (Sky) 300.0 g 300.0 g 100.0 g stays in the tub")
+  expect screen.contains("White 150.0 g 450.0 g")
+  expect screen.contains("Blue 0.0 g 450.0 g enough is in the leftover")
+  expect screen.contains("Green 50.0 g 500.0 g")
+}
+
+test "it shows the color on the job's fabric and no other" {
+  screen = screen_after([open_harbor])
+  expect screen.contains("L 46.0 a -27.0 b -10.0 measured on Black")
+  expect screen.contains("close (darker, redder, bluer)")
+  expect not screen.contains("L 55.0")
+}
+
+test "the fresh mix stays chosen when the amount changes" {
+  expect screen_after([open_harbor, down]).contains("White 300.0 g 300.0 g")
+  screen = screen_after([open_harbor, down, "a1000\r"])
+  expect screen.contains("White 600.0 g 600.0 g")
+  expect screen.contains("Green 100.0 g 1,000.0 g only 50.0 g on the shelf")
+}
+
+test "w grows the batch until it takes the whole tub" {
+  expect screen_after([open_harbor]).contains("use the whole tub (666.7 g batch)")
+  screen = screen_after([open_harbor, "w"])
+  expect screen.contains("666.7 g of teal") and screen.contains("400.0 g 400.0 g the whole tub")
+  expect not screen.contains("use the whole tub")
+}
+
+test "in a short window, the last weight can be scrolled to" {
+  var state = App.new(sample.to_shop()), session = ui.Session.new((80, 15))
+  session.send_keys(open_harbor)
+  screen = render(edit session, edit state).text()
+  expect screen.contains("in 4 steps (Tab and arrows scroll)") and not screen.contains("Green")
+  session.send_keys("\t{down}{down}")
+  expect render(edit session, edit state).text().contains("Green")
+}
+
+test "Escape goes back to the same place in the list" {
+  expect screen_after([open_harbor, escape, "\r"]) == screen_after([open_harbor])
+}
+
+test "whatever is pressed, at any size, black never shows white's results" (
+  choices: List<u8>,
+  columns: u8,
+  rows: u8,
+) {
+  keys = [down, "\x1b[A", "\r", escape, "\t", "m", "w", "a0.1\r", "a9000kg\r", "cred\r", "f", "a"]
+  var state = App.new(sample.to_shop()), session = ui.Session.new((80, 24))
+  session.send_keys(teal_on_black)
+  _ = render(edit session, edit state)
+  session.resize((columns, rows % 60))
+  for choice in choices.first_items(30) {
+    session.send_keys(keys[choice % keys.size])
+    screen = render(edit session, edit state).text()
+    if state.search?.job.fabric == "Black" {
+      expect not screen.contains("Bullseye") and not screen.contains("L 55.0")
+    }
+  }
+}

@@ -38,6 +38,8 @@ fn main() {
   wait_for(terminal, edit screen, "What color?")
   terminal.add("teal\r500\r\r".bytes)
   wait_for(terminal, edit screen, "Yes, from a leftover")
+  terminal.add("\r".bytes)
+  wait_for(terminal, edit screen, "275.0 g")
   terminal.add("q".bytes)
 
   // Read to the end, since it can't end while the terminal's buffer is full.

@@ -1,0 +1,159 @@
+// The screen for an opened recipe: its color, the ways to make it, and what to weigh.
+import extra/term_ui as ui
+import extra/tui { Run, Style }
+import ./color { Lab }
+import ./grams { Grams }
+import ./search { Opened, Search }
+import ./shelf { Way }
+import ./shop { Match, Shop }
+import ./widgets { bad, bold, dim, good }
+
+pub fn show(edit current: Search, open: Opened) {
+  comparison(current, open.found)
+  ui.with_size((_, rows) => {
+    // Each panel has two borders and a heading. The weights get more of what's left.
+    room = rows - 6
+    way_rows = min(open.ways.size, max(room * 2 / 5, 1))
+    way_list(edit current, open, way_rows)
+    weighing(current.shop.value, open.ways[open.chosen], room - way_rows)
+  })
+
+  if ui.is_pressed(:escape, help: "back") { current.close() }
+  if current.batch_for_whole_tub() is some(batch)
+      and ui.is_pressed(:char('w'), help: "use the whole tub ({grams.show(batch)} batch)") {
+    current.set_batch(batch)
+  }
+}
+
+// The fabric that's named here is the swatch's own, and not the job's.
+fn comparison(current: Search, found: Match) {
+  (wanted, measured) = (current.job.wanted.color, found.swatch.color)
+  name = current.recipe_of(found.swatch).name
+  verdict = "ΔE {widgets.difference_text(found.difference)}, {widgets.closeness(found.difference)}"
+  ui.panel("{name}: {verdict}{drift(wanted, measured)}", padding: (1, 0), () => {
+    color_line(wanted, "wanted")
+    color_line(measured, "measured on {found.swatch.fabric}")
+  })
+}
+
+fn color_line(shade: Lab, caption: Str) {
+  text = " {shade.describe().pad_end(26)} {caption}"
+  ui.styled_text([widgets.patch(shade, 8), Run { text }], wraps: false)
+}
+
+// Says which way the measured color is off, leaving out steps that are too small to see.
+fn drift(wanted: Lab, measured: Lab) -> Text {
+  var words = List<Str>()
+  for (step, more, less) in [
+    (measured.lightness - wanted.lightness, "lighter", "darker"),
+    (measured.a - wanted.a, "redder", "greener"),
+    (measured.b - wanted.b, "yellower", "bluer"),
+  ] {
+    if step.abs() >= 1.0 {
+      words.push(if step > 0.0 { more } else { less })
+    }
+  }
+
+  if words.is_empty() { "" } else { " ({words.join(", ")})" }
+}
+
+const way_columns = [
+  ui.TableColumn { title: "Start from", width: :fill },
+  ui.TableColumn { title: "Uses", width: :fixed(14), align: :right },
+  ui.TableColumn { title: "Can it be made?", width: :fill },
+]
+
+fn way_list(edit current: Search, open: Opened, rows: Size) {
+  count = open.ways.size
+  tubs = current.shop.tubs.size.with_noun("leftover tub", "leftover tubs")
+  ui.panel("{(count - 1).with_commas()} of {tubs} can be turned into it", () => {
+    height = ui.Length.fixed(1 + rows)
+    chosen = ui.table_list(
+      "ways",
+      way_columns,
+      count,
+      open.chosen,
+      height: height,
+      cell: (row, column) => { way_cell(current.shop.value, open.ways[row], column) },
+    )
+    current.choose_way(chosen)
+  })
+}
+
+fn way_cell(stocked: Shop, way: Way, column: Size) {
+  match column {
+    0 => ui.label(if way.tub is some(at) { tub_title(stocked, at) } else { "Base inks alone" })
+    1 => ui.label(
+      if way.tub is none { "" } else { grams.show(way.plan.from_leftover) },
+      align: :right,
+    )
+    _ if way.obstacles.is_empty() => ui.label("Yes", style: good)
+    else => ui.label("No: {widgets.obstacles_text(way.obstacles, stocked.inks)}", style: bad)
+  }
+}
+
+fn tub_title(stocked: Shop, at: Size) -> Text {
+  tub = stocked.tubs[at]
+  "{tub.name} ({stocked.recipes[tub.recipe].name})"
+}
+
+// One thing to put on the scale.
+data Step { name: Text, weight: Grams, note: Text, style: Style }
+
+fn steps(stocked: Shop, way: Way) -> List<Step> {
+  // What's listed comes to exactly the batch weight.
+  claim result.sum(step => step.weight.units) == way.plan.batch.units
+
+  var listed = List<Step>()
+  if way.tub is some(at) {
+    weight = way.plan.from_leftover
+    left = stocked.tubs[at].leftover.weight - weight
+    note = if left == 0 { "the whole tub" } else { "{grams.show(left)} stays in the tub" }
+    listed.push(Step { name: tub_title(stocked, at), weight, note, style: dim })
+  }
+
+  for at, addition in way.plan.additions {
+    invariant listed.sum(step => step.weight.units)
+      == way.plan.from_leftover.units + way.plan.additions[..at].sum(done => done.weight.units)
+
+    ink = stocked.inks[addition.ink]
+    (note, style) = match shelf.obstacle(addition, ink.stock) {
+      some(:short_by(_)) => ("only {grams.show(ink.stock)} on the shelf", bad)
+      some(:too_little) => ("under 0.1 g: mix more", bad)
+      none if addition.weight == 0 => ("enough is in the leftover", dim)
+      none => ("{grams.show(ink.stock)} on the shelf", dim)
+    }
+
+    listed.push(Step { name: ink.name, weight: addition.weight, note, style })
+  }
+
+  listed
+}
+
+// The scale isn't zeroed between steps, so the last reading is the batch weight.
+fn weighing(stocked: Shop, way: Way, rows: Int) {
+  listed = steps(stocked, way)
+  width = ui.Length.fixed(max(grams.show(way.plan.batch).size, 11))
+  hint = if listed.size > rows { " in {listed.size} steps (Tab and arrows scroll)" } else { "" }
+  ui.panel("Weigh out {grams.show(way.plan.batch)}{hint}", height: :fill, () => {
+    ui.row(gap: 1, () => {
+      ui.label("Ingredient", style: bold, width: :fill)
+      ui.label("Add", style: bold, align: :right, width: width)
+      ui.label("Scale reads", style: bold, align: :right, width: width)
+      ui.label("", width: :fill)
+    })
+
+    ui.scroll("steps", () => {
+      var reading = Grams(0)
+      for step in listed {
+        reading += step.weight
+        ui.row(gap: 1, () => {
+          ui.label(step.name, width: :fill)
+          ui.label(grams.show(step.weight), style: bold, align: :right, width: width)
+          ui.label(grams.show(reading), align: :right, width: width)
+          ui.label(" {step.note}", style: step.style, width: :fill)
+        })
+      }
+    })
+  })
+}
