@@ -1,0 +1,33 @@
+// Searches a shop that's far larger than a real one, for the largest amount. Nothing can be made,
+// so every tub is tried for every recipe.
+import io
+import ./driver
+
+fn main() {
+  var inks = "ink,grams\n", recipes = "recipe,ink,parts\n"
+  var swatches = "recipe,fabric,color\n", tubs = "tub,recipe,grams\n"
+  for ink in 0..30 { inks.add("Ink {ink},5000\n") }
+  for recipe in 0..20_000 {
+    for step in 0..4 {
+      recipes.add("R{recipe},Ink {(recipe + 7 * step) % 30},{1 + recipe * step % 97}\n")
+    }
+
+    for fabric in 0..5 {
+      swatches.add("R{recipe},Fabric {fabric},{recipe % 101} {recipe % 127} -{recipe % 113}\n")
+    }
+  }
+
+  for tub in 0..1000 { tubs.add("T{tub},R{tub},300\n") }
+
+  io.make_folders("shop")
+  io.save("shop/inks.csv", inks)
+  io.save("shop/recipes.csv", recipes)
+  io.save("shop/swatches.csv", swatches)
+  io.save("shop/tubs.csv", tubs)
+  driver.play([
+    ("", "What color?"),
+    ("0 0 0\r10000kg\r\r", "20,000 recipes measured on Fabric 0"),
+    ("\r", "34 of 1,000 leftover tubs"),
+    ("", "Weigh out 10,000,000.0 g"),
+  ])
+}
