@@ -43,6 +43,9 @@ pub fn Shop.closest(self, wanted: Lab, fabric: Str) -> List<Match> {
   }
 
   claim every i in 1..result.size { result[i - 1].difference <= result[i].difference }
+  claim every found in result {
+    found.difference == color.difference(wanted, found.swatch.color)
+  }
 
   @swatches
     .filter(swatch => swatch.fabric == fabric)
