@@ -1,5 +1,4 @@
 // Colors as a spectrophotometer reports them, and how different two of them look.
-import arrays
 import colors
 
 // A color in CIE L*a*b* under D50 light. a runs from green to red, and b from blue to yellow.
@@ -60,8 +59,12 @@ const xyz_to_srgb = [
   [0.0693863, -0.2289768, 1.1595905],
 ]
 
+fn map_three<T, R: Owned>(values: [T; 3], convert: fn(T) -> R) -> [R; 3] {
+  [convert(values[0]), convert(values[1]), convert(values[2])]
+}
+
 fn transform(matrix: [[F64; 3]; 3], vector: [F64; 3]) -> [F64; 3] {
-  arrays.map(matrix, row => row[0] * vector[0] + row[1] * vector[1] + row[2] * vector[2])
+  map_three(matrix, row => row[0] * vector[0] + row[1] * vector[1] + row[2] * vector[2])
 }
 
 // L*a*b* takes a cube root of the light, except below this value, where it's a straight line.
@@ -77,8 +80,8 @@ fn expand(value: F64) -> F64 {
 
 fn from_srgb(color: colors.Color) -> Lab {
   channels = [color.red(), color.green(), color.blue()]
-  light = arrays.map(channels, channel => colors.srgb_to_linear(F64(channel) / 255.0))
-  [x, y, z] = arrays.map(transform(srgb_to_xyz, light), compress)
+  light = map_three(channels, channel => colors.srgb_to_linear(F64(channel) / 255.0))
+  [x, y, z] = map_three(transform(srgb_to_xyz, light), compress)
 
   // Rounding can leave black or white a hair outside the range.
   Lab { lightness: (116.0 * y - 16.0).clamp(0.0, 100.0), a: 500.0 * (x - y), b: 200.0 * (y - z) }
@@ -87,8 +90,8 @@ fn from_srgb(color: colors.Color) -> Lab {
 // Returns red, green and blue for a preview. A color that a screen can't show is clipped.
 pub fn Lab.to_srgb(self) -> [u8; 3] {
   y = (@lightness + 16.0) / 116.0
-  xyz = arrays.map([y + @a / 500.0, y, y - @b / 200.0], expand)
-  arrays.map(transform(xyz_to_srgb, xyz), light => {
+  xyz = map_three([y + @a / 500.0, y, y - @b / 200.0], expand)
+  map_three(transform(xyz_to_srgb, xyz), light => {
     u8((255.0 * colors.linear_to_srgb(light.clamp(0.0, 1.0))).round().to_int_clamped(0, 255))
   })
 }
