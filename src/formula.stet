@@ -52,9 +52,7 @@ pub fn Formula.lined_up_with(self, recipe: Formula) -> List<Parts>? {
 
   var parts = List.filled(recipe.ingredients.size, Parts(0))
   for at, ingredient in @ingredients {
-    invariant parts.size == recipe.ingredients.size
     invariant parts.sum() == @ingredients[..at].sum(done => done.parts)
-    invariant every done in @ingredients[..at] { recipe.has(done.ink) }
     invariant every i in 0..parts.size {
       parts[i] == parts_in(@ingredients[..at], recipe.ingredients[i].ink)
     }

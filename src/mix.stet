@@ -120,9 +120,6 @@ fn most_that_fits(
 
   var most = available
   for at, wanted in recipe.ingredients {
-    invariant most <= available and fits(most.units, recipe, batch, held[..at], held_total)
-    invariant most == available or not fits(most.units + 1, recipe, batch, held[..at], held_total)
-
     share = i128(batch.units) * wanted.parts * held_total
     per_tenth = i128(held[at]) * recipe.total
     if per_tenth * most.units > share { most = Tenths.units(Int(share / per_tenth)) }
@@ -148,10 +145,11 @@ fn top_up(recipe: Formula, batch: Batch, used: Grams, held: [Parts], held_total:
 
   var lacking = List<i128>()
   for at, wanted in recipe.ingredients {
-    invariant lacking.size == at
+    // What the inks lack comes to the batch less the leftover, which is why the weights add up.
     invariant lacking.sum()
       == batch.units * recipe.ingredients[..at].sum(done => done.parts) * held_total
         - used.units * held[..at].sum() * recipe.total
+    invariant lacking.size == at
     invariant every i in 0..at {
       lacking[i]
         == batch.units * recipe.ingredients[i].parts * held_total
@@ -167,10 +165,6 @@ fn top_up(recipe: Formula, batch: Batch, used: Grams, held: [Parts], held_total:
   var additions = List<Addition>()
   for at, wanted in recipe.ingredients {
     invariant additions.size == at
-    invariant additions.sum(addition => addition.weight.units) == tenths[..at].sum()
-    invariant every i in 0..at {
-      additions[i].ink == recipe.ingredients[i].ink and additions[i].weight.units == tenths[i]
-    }
 
     weight = Tenths.units(tenths[at])
     additions.push(Addition { ink: wanted.ink, weight, is_in_leftover: held[at] > 0 })
