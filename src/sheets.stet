@@ -23,7 +23,7 @@ pub fn Sheets.to_shop(self) -> Shop {
   (recipes, recipe_names) = read_recipes(@recipes, ink_names)
   swatches = read_swatches(@swatches, recipe_names)
   tubs = read_tubs(@tubs, recipes, recipe_names)
-  Shop { inks, recipes, swatches, tubs }
+  Shop.new(inks, recipes, swatches, tubs)
 }
 
 fn read_inks(text: Str) -> (List<Ink>, Names) {
@@ -80,6 +80,10 @@ fn read_swatches(text: Str, recipes: Names) -> List<Swatch> {
 }
 
 fn read_tubs(text: Str, recipes: [Recipe], recipe_names: Names) -> List<Tub> {
+  claim if succeeds {
+    every tub in result { shop.holds_its_recipe(tub, recipes) }
+  }
+
   var tubs = List<Tub>(), names = Names { sheet: :tubs }
   for row in rows(:tubs, text, ["tub", "recipe", "grams"]) {
     names.add(row, row.cell("tub"))

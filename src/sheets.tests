@@ -22,15 +22,28 @@ fn complaint(sheet: Sheet, row: Str) -> Text {
   "none"
 }
 
+// Returns the recipe and the lightness of each swatch on a fabric.
+fn darkest_first(loaded: Shop, fabric: Str) -> List<(Int, F64)> {
+  loaded.closest(color.Lab { lightness: 0.0, a: 0.0, b: 0.0 }, fabric)
+    .map(found => (Int(found.swatch.recipe), found.swatch.color.lightness.round()))
+}
+
 test "the sheets are joined by name, whatever its case" {
   loaded = good.to_shop()
   expect loaded.inks == [Ink { name: "White", stock: 1500 }, Ink { name: "Blue", stock: 0 }]
   expect loaded.recipes[0].formula.ingredients
     == [Ingredient { ink: 0, parts: 900_000 }, Ingredient { ink: 1, parts: 105_000 }]
-  expect loaded.swatches.map(
-    swatch => (swatch.recipe, swatch.fabric, swatch.color.lightness.round())
-  ) == [(0, "Black", 60.0), (0, "White", 79.0), (1, "Black", 90.0)]
+  expect loaded.fabrics() == [("Black", 2), ("White", 1)]
+  expect darkest_first(loaded, "Black") == [(0, 60.0), (1, 90.0)]
+  expect darkest_first(loaded, "White") == [(0, 79.0)]
   expect loaded.tubs[0].leftover == Leftover { formula: loaded.recipes[0].formula, weight: 250.5 }
+}
+
+test "each tub has its own name, recipe and weight" {
+  loaded = Sheets { ..good, tubs: "tub,recipe,grams\nT1,Snow,5\nT2,Sky,7\nT3,snow,0" }.to_shop()
+  expect loaded.tubs.map(tub => (tub.name, loaded.recipes[tub.recipe].name, tub.leftover.weight))
+    == [("T1", "Snow", 5), ("T2", "Sky", 7), ("T3", "Snow", 0)]
+  expect loaded.tubs.map(tub => tub.leftover.formula.ingredients.size) == [1, 2, 1]
 }
 
 test "a spreadsheet's habits are accepted" {

@@ -1,16 +1,15 @@
 import ./helpers { formula_of }
 import ./mix { Leftover }
-import ./shop { Tub }
+import ./shop { Recipe, Tub }
 
 fn shop_with(stocks: [Grams], tubs: [(List<Int>, Grams)]) -> Shop {
-  Shop {
-    inks: stocks.map(stock => Ink { name: "ink", stock }),
-    recipes: [],
-    swatches: [],
-    tubs: tubs.map(((parts, weight)) => {
-      Tub { name: "tub", recipe: 0, leftover: Leftover { formula: formula_of(parts), weight } }
-    }),
-  }
+  recipes = tubs.map(((parts, _)) => Recipe { name: "recipe", formula: formula_of(parts) })
+  filled = List.filled_by(tubs.size, at => {
+    leftover = Leftover { formula: recipes[at].formula, weight: tubs[at].1 }
+    Tub { name: "tub", recipe: at, leftover }
+  })
+
+  Shop.new(stocks.map(stock => Ink { name: "ink", stock }), recipes, swatches: [], tubs: filled)
 }
 
 test "exactly enough ink is enough, and 0.1 g less isn't" {

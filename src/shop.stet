@@ -15,7 +15,30 @@ pub data Swatch { recipe: RecipeId, fabric: Text, color: Lab }
 
 pub data Tub { name: Text, recipe: RecipeId, leftover: Leftover }
 
-pub data Shop { inks: List<Ink>, recipes: List<Recipe>, swatches: List<Swatch>, tubs: List<Tub> }
+// The swatches are private, so that a screen can only get a color by naming a fabric.
+pub type Shop {
+  pub readonly inks: List<Ink>,
+  pub readonly recipes: List<Recipe>,
+  swatches: List<Swatch>,
+  pub readonly tubs: List<Tub>,
+}
+  claim every tub in @tubs { holds_its_recipe(tub, @recipes) }
+
+// Whether the formula that a tub is mixed by is that of the recipe that it's shown with.
+pub spec fn holds_its_recipe(tub: Tub, recipes: [Recipe]) -> Bool {
+  recipes.get(tub.recipe) is some(recipe) and tub.leftover.formula == recipe.formula
+}
+
+pub fn Shop.new(
+  take inks: List<Ink>,
+  take recipes: List<Recipe>,
+  take swatches: List<Swatch>,
+  take tubs: List<Tub>,
+) -> Shop {
+  proved require every tub in tubs { holds_its_recipe(tub, recipes) }
+
+  Shop { inks, recipes, swatches, tubs }
+}
 
 pub data Match { swatch: Swatch, difference: Difference }
 
