@@ -25,6 +25,7 @@ pub type Mix {
 pub fn fresh(recipe: Formula, batch: Batch) -> Mix {
   claim result.batch == batch and result.from_leftover == 0
   claim result.additions.size == recipe.ingredients.size
+  claim every addition in result.additions { not addition.is_in_leftover }
 
   // Each ink is within 0.1 g of its exact share.
   claim every i, ingredient in recipe.ingredients {
@@ -73,6 +74,13 @@ pub fn from_leftover(recipe: Formula, batch: Batch, leftover: Leftover) -> Mix? 
       and mix.from_leftover > 0
       and can_go_in(leftover, mix.from_leftover.units, recipe, batch)
       and makes(mix, recipe, leftover.formula)
+  }
+
+  // An ink is said to be in the leftover just when it is.
+  claim if result is some(mix) {
+    every addition in mix.additions {
+      addition.is_in_leftover == (leftover.formula.parts_of(addition.ink) > 0)
+    }
   }
 
   // No leftover is passed over, and not another 0.1 g of it would fit.
@@ -142,6 +150,8 @@ fn top_up(recipe: Formula, batch: Batch, used: Grams, held: [Parts], held_total:
     result.additions[i].ink == wanted.ink
       and (added + brought - share).abs() < recipe.total * held_total
   }
+
+  claim every i, addition in result.additions { addition.is_in_leftover == (held[i] > 0) }
 
   var lacking = List<i128>()
   for at, wanted in recipe.ingredients {

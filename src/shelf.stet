@@ -19,9 +19,28 @@ spec fn is_in_stock(plan: Mix, inks: [Ink]) -> Bool {
   }
 }
 
+// Whether the shelf has all that a mix adds, and none of its inks has been rounded away.
+pub spec fn can_be_made(plan: Mix, inks: [Ink]) -> Bool {
+  is_in_stock(plan, inks)
+    and every addition in plan.additions { addition.weight > 0 or addition.is_in_leftover }
+}
+
+// Whether this is really what's wrong with an addition.
+spec fn explains(why: Obstacle, addition: Addition, inks: [Ink]) -> Bool {
+  match why {
+    :short_by(lack) => inks.get(addition.ink) is some(ink)
+      and lack > 0
+      and ink.stock.units + lack.units == addition.weight.units
+    :too_little => addition.weight == 0 and not addition.is_in_leftover
+  }
+}
+
 // Returns each ink that's in the way of a mix, and why.
 pub fn obstacles(plan: Mix, inks: [Ink]) -> List<(InkId, Obstacle)> {
-  claim if result.is_empty() { is_in_stock(plan, inks) }
+  claim result.is_empty() == can_be_made(plan, inks)
+  claim every (ink, why) in result {
+    any addition in plan.additions { addition.ink == ink and explains(why, addition, inks) }
+  }
 
   var found = List<(InkId, Obstacle)>()
   for addition in plan.additions {
@@ -35,12 +54,13 @@ pub fn obstacles(plan: Mix, inks: [Ink]) -> List<(InkId, Obstacle)> {
 pub type Supply = with_leftover | fresh | blocked(List<(InkId, Obstacle)>)
 
 pub fn supply(stocked: Shop, recipe: Formula, batch: Batch) -> Supply {
-  claim if result is :fresh { is_in_stock(mix.fresh(recipe, batch), stocked.inks) }
-  claim if result is :with_leftover {
-    any tub in stocked.tubs {
-      mix.from_leftover(recipe, batch, tub.leftover) is some(plan)
-        and is_in_stock(plan, stocked.inks)
-    }
+  claim (result is :with_leftover) == any tub in stocked.tubs {
+    mix.from_leftover(recipe, batch, tub.leftover) is some(plan) and can_be_made(plan, stocked.inks)
+  }
+
+  claim if result is :fresh { can_be_made(mix.fresh(recipe, batch), stocked.inks) }
+  claim if result is :blocked(why) {
+    not why.is_empty() and why == obstacles(mix.fresh(recipe, batch), stocked.inks)
   }
 
   for tub in stocked.tubs {
@@ -65,6 +85,19 @@ pub type Way {
 pub fn ways(stocked: Shop, recipe: Formula, batch: Batch) -> List<Way> {
   claim every way in result { is_sound(way, stocked, recipe, batch) }
 
+  // No way is left out.
+  claim any way in result { way.tub is none }
+  claim every at, tub in stocked.tubs {
+    if mix.can_go_in(tub.leftover, 1, recipe, batch) {
+      any way in result { way.tub == at }
+    }
+  }
+
+  // If any of them can be made then the first can, which is the one that a recipe opens at.
+  claim every way in result {
+    if way.obstacles.is_empty() { result[0].obstacles.is_empty() }
+  }
+
   plain = mix.fresh(recipe, batch)
   var found: List<Way> = [Way { tub: none, plan: plain, obstacles: obstacles(plain, stocked.inks) }]
   for at, tub in stocked.tubs {
@@ -77,9 +110,9 @@ pub fn ways(stocked: Shop, recipe: Formula, batch: Batch) -> List<Way> {
   found.sorted_by(way => (not way.obstacles.is_empty(), -way.plan.from_leftover.units))
 }
 
-// Whether a way is for this batch, starts from the tub that it names, and has an obstacle if the
-// shelf is short.
-spec fn is_sound(way: Way, stocked: Shop, recipe: Formula, batch: Batch) -> Bool {
+// Whether a way is for this batch, starts from the tub that it names, and has no obstacle just
+// when it can be made.
+pub spec fn is_sound(way: Way, stocked: Shop, recipe: Formula, batch: Batch) -> Bool {
   is_from_its_tub = match way.tub {
     // No leftover is used, so any formula will do for it.
     none => way.plan.from_leftover == 0 and mix.makes(way.plan, recipe, recipe)
@@ -90,5 +123,5 @@ spec fn is_sound(way: Way, stocked: Shop, recipe: Formula, batch: Batch) -> Bool
 
   way.plan.batch == batch
     and is_from_its_tub
-    and (not way.obstacles.is_empty() or is_in_stock(way.plan, stocked.inks))
+    and way.obstacles.is_empty() == can_be_made(way.plan, stocked.inks)
 }
