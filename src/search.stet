@@ -31,13 +31,50 @@ pub type Search {
     every way in open.ways { way.plan.batch == @job.batch }
   }
 
+  // The list is never out of date, so all that `list` claims is true of it for the current job.
+  claim identical(@listings.value, list(@shop.value, @job, @is_makeable_only))
+
+  // An opened color is one of the ranking's.
+  claim if @opened is some(open) {
+    any found in @shop.closest(@job.wanted.color, @job.fabric) { identical(found, open.found) }
+  }
+
+  // The ways are those of the opened recipe, whichever one is selected in the list.
+  claim if @opened is some(open) {
+    @shop.recipes.get(open.found.swatch.recipe) is some(recipe)
+      and open.ways == shelf.ways(@shop.value, recipe.formula, @job.batch)
+  }
+
 pub fn Search.new(take stocked: Frozen<Shop>, take job: Job, is_makeable_only: Bool) -> Search {
+  claim identical(result.shop.value, stocked.value) and identical(result.job, job)
+  claim result.is_makeable_only == is_makeable_only and result.opened is none
+
   listings = Frozen.of(list(stocked.value, job, is_makeable_only))
   Search { shop: stocked, job, listings, is_makeable_only }
 }
 
 fn list(stocked: Shop, job: Job, is_makeable_only: Bool) -> List<Listing> {
   claim every listing in result { listing.found.swatch.fabric == job.fabric }
+
+  // Each supply is that of the listing's own recipe, in the job's amount.
+  claim every listing in result {
+    stocked.recipes.get(listing.found.swatch.recipe) is some(recipe)
+      and listing.supply == shelf.supply(stocked, recipe.formula, job.batch)
+  }
+
+  // The list is part of the ranking, in its order.
+  claim every listing in result {
+    any found in stocked.closest(job.wanted.color, job.fabric) { identical(found, listing.found) }
+  }
+
+  claim every i in 1..result.size { result[i - 1].found.difference <= result[i].found.difference }
+
+  // The filter hides all that can't be made, and nothing else is left out.
+  claim every listing in result { not (is_makeable_only and listing.supply is :blocked(_)) }
+  claim every found in stocked.closest(job.wanted.color, job.fabric) {
+    (is_makeable_only and is_blocked(stocked, found.swatch, job.batch))
+      or any listing in result { identical(found, listing.found) }
+  }
 
   var listings = List<Listing>()
   for found in stocked.closest(job.wanted.color, job.fabric) {
@@ -50,12 +87,19 @@ fn list(stocked: Shop, job: Job, is_makeable_only: Bool) -> List<Listing> {
   listings
 }
 
+// Only `list`'s claim calls this.
+fn is_blocked(stocked: Shop, swatch: Swatch, batch: Batch) -> Bool {
+  shelf.supply(stocked, stocked.recipes[swatch.recipe].formula, batch) is :blocked(_)
+}
+
 pub fn Search.recipe_of(self, swatch: Swatch) -> read Recipe { @shop.recipes[swatch.recipe] }
 
 pub fn Search.set_batch(edit self, batch: Batch) {
+  claim identical(@job, Job { ..old @job, batch })
+  claim identical(@opened?.found, (old @opened)?.found)
+
   was_open = @opened.take()
-  @job.batch = batch
-  @list_again()
+  @list_again(batch, @is_makeable_only)
   if was_open is some(open) {
     tub = open.ways[open.chosen].tub
     ways = shelf.ways(@shop.value, @recipe_of(open.found.swatch).formula, batch)
@@ -68,6 +112,10 @@ pub fn Search.set_batch(edit self, batch: Batch) {
 }
 
 pub fn Search.open_selected(edit self) {
+  claim if (old @listings).value.get(old @selected) is some(listing) {
+    @opened is some(open) and identical(open.found, listing.found)
+  }
+
   listing = @listings.value.get(@selected) else return
   ways = shelf.ways(@shop.value, @recipe_of(listing.found.swatch).formula, @job.batch)
   @opened = Opened { found: listing.found, ways, chosen: 0 }
@@ -88,13 +136,14 @@ pub fn Search.batch_for_whole_tub(self) -> Batch? {
   mix.batch_to_use_up(@recipe_of(open.found.swatch).formula, leftover)
 }
 
-pub fn Search.toggle_makeable_only(edit self) {
-  @is_makeable_only = not @is_makeable_only
-  @list_again()
-}
+pub fn Search.toggle_makeable_only(edit self) { @list_again(@job.batch, not @is_makeable_only) }
 
 // The same recipe stays selected if it's still listed. Otherwise the closest one is.
-fn Search.list_again(edit self) {
+fn Search.list_again(edit self, batch: Batch, is_makeable_only: Bool) {
+  proved require @opened is none or batch == @job.batch
+
+  @job.batch = batch
+  @is_makeable_only = is_makeable_only
   recipe = @listings.value.get(@selected)?.found.swatch.recipe
   listings = list(@shop.value, @job, @is_makeable_only)
   @selected = listings.find_where(listing => listing.found.swatch.recipe == recipe) else 0

@@ -31,3 +31,24 @@ test "a new amount changes what can be made" {
   search.set_batch(50_000)
   expect search.names().is_empty() and search.selected == 0
 }
+
+test "a recipe stays open, with its own weights, when a new amount hides it from the list" {
+  var search = teal_on("Black", 500)
+  search.toggle_makeable_only()
+  search.open_selected()
+  search.set_batch(1100)
+  expect search.names() == ["Sky", "Rose"] and search.selected == 0
+
+  open = search.opened else panic("it was closed")
+  expect search.recipe_of(open.found.swatch).name == "Harbor"
+  expect open.ways[open.chosen].plan.additions.map(addition => addition.weight) == [460, 130, 110]
+  expect open.ways[open.chosen].obstacles == [(2, :short_by(60))]
+}
+
+test "the batch for a whole tub is the opened recipe's, and not the selected one's" {
+  var search = teal_on("Black", 500)
+  search.toggle_makeable_only()
+  search.open_selected()
+  search.set_batch(600)
+  expect search.names() == ["Sky", "Rose"] and search.batch_for_whole_tub() == 666.7
+}
