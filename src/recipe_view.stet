@@ -104,6 +104,20 @@ fn steps(stocked: Shop, way: Way) -> List<Step> {
   // What's listed comes to exactly the batch weight.
   claim result.sum(step => step.weight.units) == way.plan.batch.units
 
+  // The tub comes first, if there is one. Then each ink has its own weight beside its name.
+  spec first_ink = if way.tub is none { 0 } else { 1 }
+  claim result.size == first_ink + way.plan.additions.size
+  claim if way.tub is some(at) {
+    result[0].name == tub_title(stocked, at) and result[0].weight == way.plan.from_leftover
+  }
+
+  claim every i, addition in way.plan.additions {
+    step = result[first_ink + i]
+    stocked.inks.get(addition.ink) is some(ink)
+      and step.name == ink.name
+      and step.weight == addition.weight
+  }
+
   var listed = List<Step>()
   if way.tub is some(at) {
     weight = way.plan.from_leftover
