@@ -95,11 +95,38 @@ pub fn from_leftover(recipe: Formula, batch: Batch, leftover: Leftover) -> Mix? 
   top_up(recipe, batch, used, held, leftover.formula.total)
 }
 
+spec fn takes_all(leftover: Leftover, recipe: Formula, batch: Batch) -> Bool {
+  can_go_in(leftover, leftover.weight.units, recipe, batch)
+}
+
 // Returns the smallest batch that uses all of the leftover, or none if there's no such batch.
 pub fn batch_to_use_up(recipe: Formula, leftover: Leftover) -> Batch? {
+  claim if result is some(least) { takes_all(leftover, recipe, least) }
+  claim if result is some(least) {
+    every batch: Batch {
+      if batch < least { not takes_all(leftover, recipe, batch) }
+    }
+  }
+
+  claim if result is none and leftover.weight > 0 {
+    every batch: Batch { not takes_all(leftover, recipe, batch) }
+  }
+
   held = try leftover.formula.lined_up_with(recipe)
   var tenths = i128(0)
   for at, wanted in recipe.ingredients {
+    invariant tenths >= 0
+    invariant tenths > 0 or leftover.weight == 0 or held[..at].sum() == 0
+    invariant every i in 0..at {
+      leftover.weight.units * held[i] * recipe.total
+        <= tenths * recipe.ingredients[i].parts * leftover.formula.total
+    }
+
+    invariant tenths == 0 or any i in 0..at {
+      leftover.weight.units * held[i] * recipe.total
+        > (tenths - 1) * recipe.ingredients[i].parts * leftover.formula.total
+    }
+
     brought = i128(leftover.weight.units) * held[at] * recipe.total
     per_tenth = i128(wanted.parts) * leftover.formula.total
     tenths = max(tenths, (brought + per_tenth - 1) / per_tenth)
