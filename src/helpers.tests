@@ -1,4 +1,5 @@
 // What several modules' tests share.
+import extra/tui { Frame, Run }
 import ./formula { Formula, Ingredient }
 import ./sheets { Sheets }
 
@@ -11,6 +12,31 @@ pub fn formula_of(parts: [Int]) -> Formula {
   var built = Formula.new(ingredients[0])
   for ingredient in ingredients[1..] { built.add(ingredient) }
   built
+}
+
+// Returns the rows that have anything on them, without borders, and with one space between words.
+// A patch is written as in [#008080], and colored text follows [green] or [red].
+pub fn colored_rows(frame: Frame) -> List<Text> {
+  frame.runs()
+    .map(runs => {
+      var row = runs.map(run => "{color_tag(run)}{run.text}").join("")
+      for border in ["╭", "╮", "╰", "╯", "│", "─"] { row = row.replace(border, " ") }
+      row.words().list().join(" ")
+    })
+    .filter(row => not row.is_empty())
+}
+
+fn color_tag(run: Run) -> Text {
+  match (run.style.background, run.style.color) {
+    (:rgb(red, green, blue), _) => " {patch_tag([red, green, blue])} "
+    (_, :green) => " [green] "
+    (_, :red) => " [red] "
+    else => ""
+  }
+}
+
+pub fn patch_tag(channels: [u8; 3]) -> Text {
+  "[#{channels.map(channel => Int(channel).hex(2)).join("")}]"
 }
 
 pub const sample = Sheets {

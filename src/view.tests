@@ -1,5 +1,6 @@
 // A Session runs the view with no terminal.
-import ./helpers { sample }
+import ./helpers { colored_rows, sample }
+import ./sheets { Sheets }
 
 const down = "\x1b[B"
 const escape = "\x1b"
@@ -87,6 +88,68 @@ test "w grows the batch until it takes the whole tub" {
   screen = screen_after([open_harbor, "w"])
   expect screen.contains("666.7 g of teal") and screen.contains("400.0 g 400.0 g the whole tub")
   expect not screen.contains("use the whole tub")
+}
+
+// Harbor's swatch on white is both its first and the perfect match.
+const two_fabrics = Sheets {
+  ..sample,
+  swatches: """
+    recipe,fabric,color
+    Harbor,White,#008080
+    Sky,Black,#4070a0
+    Harbor,Black,#106060
+    Sky,White,#80c0f0
+    """,
+}
+
+// The window is wide enough that no row ends in an ellipsis.
+fn rows_after(shop_sheets: Sheets, keys: Str) -> List<Text> {
+  var state = App.new(shop_sheets.to_shop()), session = ui.Session.new((100, 24))
+  session.send_keys(keys)
+  colored_rows(render(edit session, edit state))
+}
+
+// Returns the patches on the screen, from the top down.
+fn patches_after(keys: Str) -> List<Text> {
+  rows_after(two_fabrics, keys).flat_map(row => {
+    row.words().filter(word => word.starts_with("[#")).map(word => Text(word))
+  })
+}
+
+test "each patch in the list is the color on the job's fabric" {
+  expect patches_after(teal_on_black) == ["[#008080]", "[#106060]", "[#4070a0]"]
+  expect patches_after("{teal_on_black}f\x1b[A\r") == ["[#008080]", "[#008080]", "[#80c0f0]"]
+}
+
+test "an opened recipe has a patch of the wanted color above its own on the job's fabric" {
+  expect patches_after("{teal_on_black}\r") == ["[#008080]", "[#008080]", "[#106060]"]
+  expect patches_after("{teal_on_black}{down}\r") == ["[#008080]", "[#008080]", "[#4070a0]"]
+}
+
+test "a color is previewed as it's typed" { expect patches_after("#ff8000") == ["[#ff8000]"] }
+
+test "a way says yes only if nothing is in its way" {
+  for (amount, from_tub, fresh) in [
+    ("500", "300.0 g [green] Yes", "[green] Yes"),
+    ("501", "300.6 g [red] No: 0.1 g short of Green", "[red] No: 0.1 g short of Green"),
+    (
+      "4000",
+      "400.0 g [red] No: 350.0 g short of Green",
+      "[red] No: 200.0 g short of Blue, +1 more",
+    ),
+  ] {
+    rows = rows_after(sample, "{open_harbor}a{amount}\r")
+    expect rows.has("Sky tub (Sky) {from_tub}") and rows.has("Base inks alone {fresh}")
+  }
+}
+
+test "an ink that's too little to weigh is named in the list, the ways and the sheet" {
+  expect rows_after(sample, "{open_harbor}a0.1\r{escape}")
+    .any(row => row.ends_with("Harbor [red] No: too little Blue to weigh, +1 more"))
+
+  rows = rows_after(sample, "{open_harbor}a0.3\r")
+  expect rows.has("Base inks alone [red] No: too little Green to weigh")
+  expect rows.has("Green 0.0 g 0.3 g [red] under 0.1 g: mix more")
 }
 
 test "in a short window, the last weight can be scrolled to" {
