@@ -1,0 +1,144 @@
+// A small shop, and a slow, plain version of the rules in NOTES.md to compare the program with.
+// It mustn't call the program's mixing, stock or ranking code. Weights are in tenths of a gram.
+import random { Rng }
+import ./color { Difference, Lab }
+import ./sheets { Sheets }
+
+pub data PlainSwatch { recipe: Int, fabric: Text, hex: Text }
+pub data PlainTub { recipe: Int, weight: Int }
+
+// Each recipe is its inks and their parts, in the order that they're written.
+pub data PlainShop {
+  stocks: List<Int>,
+  recipes: List<List<(Int, Int)>>,
+  swatches: List<PlainSwatch>,
+  tubs: List<PlainTub>,
+}
+
+// There are few enough of these to tie, and they fall under each of the closeness words.
+pub const palette: List<Text> = ["#008080", "#018181", "#088686", "#109090", "#2070a0", "#c04040"]
+
+const fabrics: List<Text> = ["White", "Black", "Black mesh"]
+
+pub fn pick<T: Copy>(edit rng: Rng, choices: [T]) -> T { choices[rng.below(choices.size)] }
+
+pub fn random_shop(edit rng: Rng) -> PlainShop {
+  var made = PlainShop { stocks: [], recipes: [], swatches: [], tubs: [] }
+  for _ in 0..4 { made.stocks.push(pick(edit rng, [0, 5, 20, 50, 100, 999])) }
+  for recipe in 0..5 {
+    var inks: List<Int> = [0, 1, 2, 3]
+    rng.shuffle(edit inks)
+    made.recipes.push(inks[..1 + rng.below(4)].map(ink => (ink, pick(edit rng, [1, 1, 2, 3, 9]))))
+    for fabric in fabrics {
+      if made.swatches.is_empty() or rng.below(4) > 0 {
+        made.swatches.push(PlainSwatch { recipe, fabric, hex: pick(edit rng, palette) })
+      }
+    }
+  }
+
+  rng.shuffle(edit made.swatches)
+  for _ in 0..rng.below(5) {
+    made.tubs.push(PlainTub { recipe: rng.below(5), weight: pick(edit rng, [0, 1, 7, 30, 100]) })
+  }
+
+  made
+}
+
+pub fn written(tenths: Int) -> Text { "{tenths / 10}.{tenths % 10} g" }
+
+pub fn PlainShop.to_sheets(self) -> Sheets {
+  var texts = Sheets {
+    inks: "ink,grams\n",
+    recipes: "recipe,ink,parts\n",
+    swatches: "recipe,fabric,color\n",
+    tubs: "tub,recipe,grams\n",
+  }
+
+  for ink, stock in @stocks { texts.inks.add("Ink{ink},{written(stock)}\n") }
+  for recipe, ingredients in @recipes {
+    for (ink, parts) in ingredients { texts.recipes.add("Mix{recipe},Ink{ink},{parts}\n") }
+  }
+
+  for swatch in @swatches {
+    texts.swatches.add("Mix{swatch.recipe},{swatch.fabric},{swatch.hex}\n")
+  }
+
+  for at, tub in @tubs {
+    texts.tubs.add("Tub{at},Mix{tub.recipe},{written(tub.weight)}\n")
+  }
+
+  texts
+}
+
+pub fn PlainShop.fabrics(self) -> List<Text> {
+  var seen = List<Text>()
+  for swatch in @swatches { _ = seen.push_unique(swatch.fabric) }
+  seen
+}
+
+// Colors come from the program's own module, which color.tests compares with published values.
+pub fn lab(hex: Str) -> Lab { color.parse_measured(hex) else panic("{hex} isn't a color") }
+
+pub fn distance(one: Str, other: Str) -> Difference { color.difference(lab(one), lab(other)) }
+
+pub fn PlainShop.ranking(self, wanted: Str, fabric: Str) -> List<PlainSwatch> {
+  @swatches
+    .filter(swatch => swatch.fabric == fabric)
+    .sorted_by(swatch => distance(wanted, swatch.hex).units)
+}
+
+fn PlainShop.parts(self, recipe: Int, ink: Int) -> Int {
+  @recipes[recipe].sum(((each_ink, parts)) => if each_ink == ink { parts } else { 0 })
+}
+
+fn PlainShop.total(self, recipe: Int) -> Int { @recipes[recipe].sum(((_, parts)) => parts) }
+
+// Returns how much more of an ink the batch needs than `used` of the recipe `start` brings, times
+// the totals of both recipes. It's negative if some would have to be taken out.
+fn PlainShop.lack(self, ink: Int, recipe: Int, batch: Int, start: Int, used: Int) -> Int {
+  batch * @parts(recipe, ink) * @total(start) - used * @parts(start, ink) * @total(recipe)
+}
+
+fn PlainShop.fits(self, recipe: Int, batch: Int, start: Int, used: Int) -> Bool {
+  [0, 1, 2, 3].all(ink => @lack(ink, recipe, batch, start, used) >= 0)
+}
+
+pub data PlainLine { ink: Int, weight: Int, is_in_tub: Bool }
+pub data PlainWay { tub: Int?, used: Int, lines: List<PlainLine>, problems: List<Text> }
+
+fn PlainShop.way(self, recipe: Int, batch: Int, tub: Int?, used: Int) -> PlainWay {
+  start = if tub is some(at) { @tubs[at].recipe } else { recipe }
+  scale = @total(recipe) * @total(start)
+  lacks = @recipes[recipe].map(((ink, _)) => @lack(ink, recipe, batch, start, used))
+  spare = batch - used - lacks.sum(lack => lack / scale)
+  rounded_up = List.filled_by(lacks.size, at => at).sorted_by(at => -(lacks[at] % scale))
+
+  var lines = List<PlainLine>(), problems = List<Text>()
+  for at, (ink, _) in @recipes[recipe] {
+    weight = lacks[at] / scale + if rounded_up[..spare].has(at) { 1 } else { 0 }
+    is_in_tub = used > 0 and @parts(start, ink) > 0
+    lines.push(PlainLine { ink, weight, is_in_tub })
+    if weight > @stocks[ink] {
+      problems.push("{written(weight - @stocks[ink])} short of Ink{ink}")
+    }
+
+    if weight == 0 and not is_in_tub { problems.push("too little Ink{ink} to weigh") }
+  }
+
+  PlainWay { tub, used, lines, problems }
+}
+
+pub fn PlainShop.fresh_way(self, recipe: Int, batch: Int) -> PlainWay {
+  @way(recipe, batch, tub: none, used: 0)
+}
+
+pub fn PlainShop.ways(self, recipe: Int, batch: Int) -> List<PlainWay> {
+  var found: List<PlainWay> = [@fresh_way(recipe, batch)]
+  for at, tub in @tubs {
+    var used = tub.weight
+    while not @fits(recipe, batch, tub.recipe, used) { used -= 1 }
+    if used > 0 { found.push(@way(recipe, batch, at, used)) }
+  }
+
+  found.sorted_by(way => (min(way.problems.size, 1), -way.used))
+}

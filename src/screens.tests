@@ -1,0 +1,146 @@
+// Presses random keys in random shops, and compares every screen with what the plain shop says.
+import random { Rng }
+import extra/term_ui as ui
+import extra/tui
+import ./app { App }
+import ./helpers { colored_rows }
+import ./plain_shop { PlainShop, PlainSwatch, PlainWay, distance, palette, pick, written }
+import ./view
+
+const up = "\x1b[A"
+const down = "\x1b[B"
+const home = "\x1b[H"
+const escape = "\x1b"
+const batches: List<Int> = [1, 3, 10, 37, 100, 250]
+
+// What the printer has asked for, and where he should be.
+data Model {
+  stocked: PlainShop,
+  wanted: Text,
+  batch: Int,
+  fabric: Text,
+  is_filtered: Bool = false,
+  selected: Int = 0,
+}
+
+fn Model.listed(self) -> List<PlainSwatch> {
+  @stocked.ranking(@wanted, @fabric).filter(swatch => {
+    not @is_filtered or @stocked.ways(swatch.recipe, @batch).any(way => way.problems.is_empty())
+  })
+}
+
+fn Model.list_again(edit self, batch: Int, is_filtered: Bool) {
+  recipe = @listed().get(@selected)?.recipe
+  (@batch, @is_filtered) = (batch, is_filtered)
+  @selected = @listed().find_where(swatch => swatch.recipe == recipe) else 0
+}
+
+// Chooses a fabric, and returns the keys that do so in its dialog.
+fn Model.choose_fabric(edit self, edit rng: Rng) -> Text {
+  at = rng.below(@stocked.fabrics().size)
+  (@fabric, @selected) = (@stocked.fabrics()[at], 0)
+  "{home}{down.repeat(at)}\r"
+}
+
+type ListAction = up | down | filter | color | fabric | amount | cancel
+
+// Takes a random step, and returns its keys.
+fn Model.step(edit self, edit rng: Rng) -> Text {
+  match pick(edit rng, ListAction.all) {
+    :up => {
+      @selected = max(@selected - 1, 0)
+      up
+    }
+    :down => {
+      if @selected + 1 < @listed().size { @selected += 1 }
+      down
+    }
+    :filter => {
+      @list_again(@batch, not @is_filtered)
+      "m"
+    }
+    :color => {
+      (@wanted, @selected) = (pick(edit rng, palette), 0)
+      "c{@wanted}\r"
+    }
+    :fabric => "f{@choose_fabric(edit rng)}"
+    :amount => {
+      @list_again(pick(edit rng, batches), @is_filtered)
+      "a{written(@batch)}\r"
+    }
+    :cancel => "{pick(edit rng, ["cred", "a77", "f{down}", "f{up}"])}{escape}"
+  }
+}
+
+fn counted(count: Int, noun: Str) -> Text { "{count} {noun}{if count == 1 { "" } else { "s" }}" }
+
+fn verdict(way: PlainWay) -> Text {
+  match way.problems.size {
+    0 => "[green] Yes"
+    1 => "[red] No: {way.problems[0]}"
+    else => "[red] No: {way.problems[0]}, +{way.problems.size - 1} more"
+  }
+}
+
+// Returns the ΔE of a swatch, and the word for it.
+fn Model.closeness(self, swatch: PlainSwatch) -> (Text, Text) {
+  apart = F64(distance(@wanted, swatch.hex).units) / 10_000.0
+  word = ["match", "close", "near", "far"][[1.0, 3.0, 10.0].count(limit => apart >= limit)]
+  (apart.to_fixed(1), word)
+}
+
+fn Model.list_rows(self) -> List<Text> {
+  listed = @listed()
+  which = if @is_filtered { " that can be made" } else { "" }
+  title = "{counted(listed.size, "recipe")} measured on {@fabric}{which}"
+  if listed.is_empty() {
+    return [title, "None can be made in this amount. Press m to see what each one is short of."]
+  }
+
+  var rows: List<Text> = [title, "ΔE Recipe Can it be made?"]
+  for swatch in listed {
+    (apart, word) = @closeness(swatch)
+    ways = @stocked.ways(swatch.recipe, @batch)
+    supply = if ways.any(way => way.tub is not none and way.problems.is_empty()) {
+      "[green] Yes, from a leftover"
+    } else {
+      verdict(@stocked.fresh_way(swatch.recipe, @batch))
+    }
+
+    rows.push("[{swatch.hex}] {apart} {word} Mix{swatch.recipe} {supply}")
+  }
+
+  rows
+}
+
+fn Model.check(self, frame: tui.Frame) {
+  var rows = colored_rows(frame)
+  _ = rows.pop()  // the help for the keys
+  expect rows[0] == "[{@wanted}] {written(@batch)} of {@wanted} on {@fabric}"
+  expect rows[1..] == @list_rows()
+  if @listed().get(@selected) is some(swatch) {
+    expect ui.highlighted_text(frame).contains("Mix{swatch.recipe}")
+  }
+}
+
+test "every screen shows what the plain shop says" (seed: u64) {
+  var rng = random.new(seed)
+  stocked = plain_shop.random_shop(edit rng)
+  var state = App.new(stocked.to_sheets().to_shop()), session = ui.Session.new((100, 30))
+  var model = Model {
+    stocked,
+    wanted: pick(edit rng, palette),
+    batch: pick(edit rng, batches),
+    fabric: "",
+  }
+
+  var keys = "{model.wanted}\r{written(model.batch)}\r{model.choose_fabric(edit rng)}"
+  for _ in 0..30 {
+    session.send_keys(keys)
+    model.check(session.render((edit provider) => with ui.View = edit provider {
+      view.show(edit state)
+    }))
+
+    keys = model.step(edit rng)
+  }
+}
