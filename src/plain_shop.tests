@@ -142,3 +142,10 @@ pub fn PlainShop.ways(self, recipe: Int, batch: Int) -> List<PlainWay> {
 
   found.sorted_by(way => (min(way.problems.size, 1), -way.used))
 }
+
+// Returns the smallest batch that takes all of a tub. Some of it has to fit in the recipe.
+pub fn PlainShop.batch_for_all(self, recipe: Int, tub: PlainTub) -> Int {
+  var batch = 1
+  while not @fits(recipe, batch, tub.recipe, tub.weight) { batch += 1 }
+  batch
+}

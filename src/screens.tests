@@ -4,7 +4,7 @@ import extra/term_ui as ui
 import extra/tui
 import ./app { App }
 import ./helpers { colored_rows }
-import ./plain_shop { PlainShop, PlainSwatch, PlainWay, distance, palette, pick, written }
+import ./plain_shop { PlainShop, PlainSwatch, PlainWay, distance, lab, palette, pick, written }
 import ./view
 
 const up = "\x1b[A"
@@ -21,6 +21,8 @@ data Model {
   fabric: Text,
   is_filtered: Bool = false,
   selected: Int = 0,
+  opened: PlainSwatch? = none,
+  chosen: Int = 0,
 }
 
 fn Model.listed(self) -> List<PlainSwatch> {
@@ -42,10 +44,18 @@ fn Model.choose_fabric(edit self, edit rng: Rng) -> Text {
   "{home}{down.repeat(at)}\r"
 }
 
-type ListAction = up | down | filter | color | fabric | amount | cancel
-
 // Takes a random step, and returns its keys.
 fn Model.step(edit self, edit rng: Rng) -> Text {
+  if @opened is some(swatch) {
+    @step_in_recipe(swatch.recipe, edit rng)
+  } else {
+    @step_in_list(edit rng)
+  }
+}
+
+type ListAction = up | down | open | filter | color | fabric | amount | cancel
+
+fn Model.step_in_list(edit self, edit rng: Rng) -> Text {
   match pick(edit rng, ListAction.all) {
     :up => {
       @selected = max(@selected - 1, 0)
@@ -54,6 +64,10 @@ fn Model.step(edit self, edit rng: Rng) -> Text {
     :down => {
       if @selected + 1 < @listed().size { @selected += 1 }
       down
+    }
+    :open => {
+      (@opened, @chosen) = (@listed().get(@selected), 0)
+      "\r"
     }
     :filter => {
       @list_again(@batch, not @is_filtered)
@@ -70,6 +84,45 @@ fn Model.step(edit self, edit rng: Rng) -> Text {
     }
     :cancel => "{pick(edit rng, ["cred", "a77", "f{down}", "f{up}"])}{escape}"
   }
+}
+
+type RecipeAction = up | down | amount | whole_tub | close
+
+fn Model.step_in_recipe(edit self, recipe: Int, edit rng: Rng) -> Text {
+  match pick(edit rng, RecipeAction.all) {
+    :up => {
+      @chosen = max(@chosen - 1, 0)
+      up
+    }
+    :down => {
+      if @chosen + 1 < @stocked.ways(recipe, @batch).size { @chosen += 1 }
+      down
+    }
+    :amount => {
+      @scale(recipe, pick(edit rng, batches))
+      "a{written(@batch)}\r"
+    }
+    :whole_tub => {
+      if @whole_tub_batch(recipe) is some(batch) { @scale(recipe, batch) }
+      "w"
+    }
+    :close => {
+      @opened = none
+      escape
+    }
+  }
+}
+
+fn Model.scale(edit self, recipe: Int, batch: Int) {
+  tub = @stocked.ways(recipe, @batch)[@chosen].tub
+  @list_again(batch, @is_filtered)
+  @chosen = @stocked.ways(recipe, batch).find_where(way => way.tub == tub) else 0
+}
+
+fn Model.whole_tub_batch(self, recipe: Int) -> Int? {
+  way = @stocked.ways(recipe, @batch)[@chosen]
+  tub = @stocked.tubs[try way.tub]
+  if way.used < tub.weight { @stocked.batch_for_all(recipe, tub) } else { none }
 }
 
 fn counted(count: Int, noun: Str) -> Text { "{count} {noun}{if count == 1 { "" } else { "s" }}" }
@@ -113,13 +166,83 @@ fn Model.list_rows(self) -> List<Text> {
   rows
 }
 
+fn Model.color_rows(self, swatch: PlainSwatch) -> List<Text> {
+  (wanted, measured) = (lab(@wanted), lab(swatch.hex))
+  var words = List<Str>()
+  if measured.lightness >= wanted.lightness + 1.0 { words.push("lighter") }
+  if measured.lightness <= wanted.lightness - 1.0 { words.push("darker") }
+  if measured.a >= wanted.a + 1.0 { words.push("redder") }
+  if measured.a <= wanted.a - 1.0 { words.push("greener") }
+  if measured.b >= wanted.b + 1.0 { words.push("yellower") }
+  if measured.b <= wanted.b - 1.0 { words.push("bluer") }
+
+  (apart, word) = @closeness(swatch)
+  drift = if words.is_empty() { "" } else { " ({words.join(", ")})" }
+  [
+    "Mix{swatch.recipe}: ΔE {apart}, {word}{drift}",
+    "[{@wanted}] {wanted.describe()} wanted",
+    "[{swatch.hex}] {measured.describe()} measured on {@fabric}",
+  ]
+}
+
+fn Model.start_of(self, way: PlainWay) -> Text {
+  if way.tub is some(at) { "Tub{at} (Mix{@stocked.tubs[at].recipe})" } else { "Base inks alone" }
+}
+
+fn Model.way_rows(self, ways: [PlainWay]) -> List<Text> {
+  title = "{ways.size - 1} of {counted(@stocked.tubs.size, "leftover tub")} can be turned into it"
+  var rows: List<Text> = [title, "Start from Uses Can it be made?"]
+  for way in ways {
+    used = if way.tub is none { "" } else { " {written(way.used)}" }
+    rows.push("{@start_of(way)}{used} {verdict(way)}")
+  }
+
+  rows
+}
+
+fn Model.weighing_rows(self, way: PlainWay) -> List<Text> {
+  var rows: List<Text> = ["Weigh out {written(@batch)}", "Ingredient Add Scale reads"]
+  var reading = way.used
+  if way.tub is some(at) {
+    left = @stocked.tubs[at].weight - way.used
+    note = if left == 0 { "the whole tub" } else { "{written(left)} stays in the tub" }
+    rows.push("{@start_of(way)} {written(way.used)} {written(reading)} {note}")
+  }
+
+  for line in way.lines {
+    stock = @stocked.stocks[line.ink]
+    note = match line.weight {
+      0 if line.is_in_tub => "enough is in the leftover"
+      0 => "[red] under 0.1 g: mix more"
+      _ if line.weight > stock => "[red] only {written(stock)} on the shelf"
+      else => "{written(stock)} on the shelf"
+    }
+
+    reading += line.weight
+    rows.push("Ink{line.ink} {written(line.weight)} {written(reading)} {note}")
+  }
+
+  expect reading == @batch
+  rows
+}
+
 fn Model.check(self, frame: tui.Frame) {
   var rows = colored_rows(frame)
-  _ = rows.pop()  // the help for the keys
+  key_help = rows.pop() else panic("the screen is blank")
   expect rows[0] == "[{@wanted}] {written(@batch)} of {@wanted} on {@fabric}"
-  expect rows[1..] == @list_rows()
-  if @listed().get(@selected) is some(swatch) {
-    expect ui.highlighted_text(frame).contains("Mix{swatch.recipe}")
+  if @opened is some(swatch) {
+    ways = @stocked.ways(swatch.recipe, @batch)
+    expect rows[1..] == @color_rows(swatch) + @way_rows(ways) + @weighing_rows(ways[@chosen])
+    expect ui.highlighted_text(frame).starts_with(@start_of(ways[@chosen]))
+    match @whole_tub_batch(swatch.recipe) {
+      some(batch) => expect key_help.contains("whole tub ({written(batch)} batch)")
+      none => expect not key_help.contains("whole tub")
+    }
+  } else {
+    expect rows[1..] == @list_rows()
+    if @listed().get(@selected) is some(swatch) {
+      expect ui.highlighted_text(frame).contains("Mix{swatch.recipe}")
+    }
   }
 }
 
@@ -135,7 +258,7 @@ test "every screen shows what the plain shop says" (seed: u64) {
   }
 
   var keys = "{model.wanted}\r{written(model.batch)}\r{model.choose_fabric(edit rng)}"
-  for _ in 0..30 {
+  for _ in 0..40 {
     session.send_keys(keys)
     model.check(session.render((edit provider) => with ui.View = edit provider {
       view.show(edit state)
