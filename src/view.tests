@@ -46,6 +46,30 @@ test "a recipe that was only measured on white is listed only for white" {
   expect screen_after([teal_on_black, "f\x1b[A\r"]).contains("0.0 match Bullseye")
 }
 
+// Returns the session and the screen after these keys.
+fn play(keys: Str) -> (ui.Session, tui.Frame) {
+  var state = App.new(sample.to_shop()), session = ui.Session.new((80, 24))
+  session.send_keys(keys)
+  frame = render(edit session, edit state)
+  (session, frame)
+}
+
+test "the fabric that's searched is the one that was highlighted" {
+  (moves, fabric) = each(("", "White"), (down, "Black"))
+  expect ui.highlighted_text(play("teal\r500\r{moves}").1).starts_with(fabric)
+  expect screen_after(["teal\r500\r{moves}\r"]).contains("of teal on {fabric}")
+}
+
+test "the question about the fabric starts at the job's, even after one that was canceled" {
+  expect screen_after([teal_on_black, "f\r"]).contains("of teal on Black")
+  expect screen_after([teal_on_black, "f\x1b[A{escape}", "f\r"]).contains("of teal on Black")
+}
+
+test "Escape quits only if there's no search to go back to" {
+  expect play("{each("", "teal\r", "teal\r500\r")}{escape}").0.has_quit()
+  expect not play("{teal_on_black}{each("", "c", "a", "f", "\r")}{escape}").0.has_quit()
+}
+
 test "m hides what can't be made, and says so if that's everything" {
   expect not screen_after([teal_on_black, "m"]).contains("Lagoon")
   expect screen_after([teal_on_black, "ma50kg\r"]).contains("None can be made")
