@@ -37,6 +37,13 @@ test "L*a*b* is kept as it was typed, even if a screen can't show it" {
   expect parse_measured(typed) == Lab { lightness: 48.5, a: -90.0, b: -9.0 }
 }
 
+test "L is from 0 to 100, and a and b are from -128 to 127" {
+  expect parse_measured("0 -128 -128") == Lab { lightness: 0.0, a: -128.0, b: -128.0 }
+  expect parse_measured("100 127 127") == Lab { lightness: 100.0, a: 127.0, b: 127.0 }
+  expect parse_measured(each("-0.1 0 0", "0 -128.1 0", "0 0 -128.1")) is none
+  expect parse_measured(each("100.1 0 0", "0 127.1 0", "0 0 127.1")) is none
+}
+
 test "hex and names are converted to L*a*b* as CSS converts them" {
   expect lab(each("teal", "Teal ", "#008080", "008080")).describe() == "L 48.0 a -30.4 b -9.0"
   expect lab("red").describe() == "L 54.3 a 80.8 b 69.9"

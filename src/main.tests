@@ -53,10 +53,12 @@ test "a mistake in a sheet is reported with its row" {
   Fs.files["shop/tubs.csv"] = copy "tub,recipe,grams\nT1,Skye,5".bytes
   expect main() == 1
   expect Log.lines == [`inkfinder: tubs.csv, row 2: "Skye" isn't in recipes.csv`]
+  expect Stdout.out.is_empty()
 }
 
 test "a missing sheet is reported" {
   run_as_written()
   _ = Fs.files.swap_remove("shop/tubs.csv")
   expect main() == 1 and Log.lines.any(line => line.contains("shop/tubs.csv"))
+  expect Stdout.out.is_empty()
 }

@@ -51,6 +51,17 @@ test "a spreadsheet's habits are accepted" {
   expect Sheets { ..good, inks }.to_shop() == good.to_shop()
 }
 
+test "cells may be separated by tabs" {
+  expect Sheets { ..good, recipes: good.recipes.replace(",", "\t") }.to_shop() == good.to_shop()
+}
+
+test "parts are kept exactly, from the least to the most" {
+  recipes = "recipe,ink,parts\nSky,White,12.3456\nSky,Blue,0.0001\nSnow,White,10000000"
+  loaded = Sheets { ..good, recipes }.to_shop()
+  expect loaded.recipes[0].formula.ingredients.map(ingredient => ingredient.parts) == [123_456, 1]
+  expect loaded.recipes[1].formula.total == 100_000_000_000
+}
+
 test "a shop may have no tubs, but needs a swatch" {
   expect Sheets { ..good, tubs: "tub,recipe,grams" }.to_shop().tubs.is_empty()
   expect Sheets { ..good, swatches: "recipe,fabric,color" }.to_shop() fails Mistake {
@@ -79,6 +90,14 @@ test "nothing can be given twice" {
   expect complaint(:swatches, "Sky,BLACK,1 1 1")
     == `swatches.csv 5: "Sky" already has a color on "Black"`
   expect complaint(:tubs, "T1,Sky,1") == `tubs.csv 3: "T1" is listed twice`
+}
+
+test "a column can't be given twice" {
+  expect Sheets { ..good, inks: "ink,grams,Grams\nWhite,1,2\nBlue,1,2" }.to_shop() fails Mistake {
+    sheet: :inks,
+    row: 1,
+    ..,
+  }
 }
 
 test "a color with no fabric is refused, and not given to the one above" {
