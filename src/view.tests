@@ -176,6 +176,29 @@ test "an ink that's too little to weigh is named in the list, the ways and the s
   expect rows.has("Green 0.0 g 0.3 g [red] under 0.1 g: mix more")
 }
 
+const sample_inks: Str = embed "../sample/inks.csv"
+const sample_recipes: Str = embed "../sample/recipes.csv"
+const sample_swatches: Str = embed "../sample/swatches.csv"
+const sample_tubs: Str = embed "../sample/tubs.csv"
+
+const sample_folder = Sheets {
+  inks: sample_inks,
+  recipes: sample_recipes,
+  swatches: sample_swatches,
+  tubs: sample_tubs,
+}
+
+test "README's job opens Harbor Teal, which keeps its own weights once it can't be made" {
+  expect rows_after(sample_folder, "teal\r750\r{down}\r\r")[1].starts_with("Harbor Teal: ")
+
+  rows = rows_after(sample_folder, "teal\r750\r{down}\rm\ra1100\r{down.repeat(9)}")
+  expect rows[0].ends_with("on Black cotton") and rows[1].starts_with("Harbor Teal: ")
+  expect rows.has("Mixing White 506.0 g 506.0 g 9,200.0 g on the shelf")
+  expect rows.has("Process Blue 341.0 g 847.0 g 2,200.0 g on the shelf")
+  expect rows.has("Green 236.5 g 1,083.5 g [red] only 120.0 g on the shelf")
+  expect rows.has("Black 16.5 g 1,100.0 g 2,600.0 g on the shelf")
+}
+
 test "in a short window, the last weight can be scrolled to" {
   var state = App.new(sample.to_shop()), session = ui.Session.new((80, 15))
   session.send_keys(open_harbor)
