@@ -110,14 +110,16 @@ pub fn ways(stocked: Shop, recipe: Formula, batch: Batch) -> List<Way> {
   found.sorted_by(way => (not way.obstacles.is_empty(), -way.plan.from_leftover.units))
 }
 
-// Whether a way is for this batch, starts from the tub that it names, and has no obstacle just
-// when it can be made.
+// Whether a way is for this batch, starts from as much as fits of the tub that it names, and has no
+// obstacle just when it can be made.
 pub spec fn is_sound(way: Way, stocked: Shop, recipe: Formula, batch: Batch) -> Bool {
   is_from_its_tub = match way.tub {
     // No leftover is used, so any formula will do for it.
     none => way.plan.from_leftover == 0 and mix.makes(way.plan, recipe, recipe)
     some(at) => stocked.tubs.get(at) is some(tub)
       and mix.can_go_in(tub.leftover, way.plan.from_leftover.units, recipe, batch)
+      and not mix.can_go_in(tub.leftover, way.plan.from_leftover.units + 1, recipe, batch)
+      and way.plan.from_leftover > 0
       and mix.makes(way.plan, recipe, tub.leftover.formula)
   }
 
