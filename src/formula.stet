@@ -53,6 +53,8 @@ pub fn Formula.lined_up_with(self, recipe: Formula) -> List<Parts>? {
   var parts = List.filled(recipe.ingredients.size, Parts(0))
   for at, ingredient in @ingredients {
     invariant parts.sum() == @ingredients[..at].sum(done => done.parts)
+
+    // Each ink's parts end up at that ink's place in the recipe.
     invariant every i in 0..parts.size {
       parts[i] == parts_in(@ingredients[..at], recipe.ingredients[i].ink)
     }

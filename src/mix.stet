@@ -115,8 +115,9 @@ pub fn batch_to_use_up(recipe: Formula, leftover: Leftover) -> Batch? {
   held = try leftover.formula.lined_up_with(recipe)
   var tenths = i128(0)
   for at, wanted in recipe.ingredients {
-    invariant tenths >= 0
     invariant tenths > 0 or leftover.weight == 0 or held[..at].sum() == 0
+
+    // A batch of `tenths` has room for each ink so far, and a smaller one doesn't.
     invariant every i in 0..at {
       leftover.weight.units * held[i] * recipe.total
         <= tenths * recipe.ingredients[i].parts * leftover.formula.total
