@@ -16,12 +16,14 @@
 ## Other rules
 - The fabric is always asked for, and never assumed. A recipe with no swatch on that fabric isn't listed.
 - Weights are in steps of 0.1 g, up to 10,000 kg. A finer one is refused, not rounded. A recipe's parts have up to four decimals, and come to at most 10,000,000.
-- When shares don't fall on 0.1 g, those that lose the most by rounding down are rounded up.
+- When shares don't fall on 0.1 g, those that lose the most by rounding down are rounded up. In a tie, that's the ink that recipes.csv has first.
 - A mix can't be made if one of its inks rounds to 0 g and the leftover has none of it.
 - A mix starts from one tub at most. A recipe that's short of a base ink still counts as makeable if a tub makes up for it.
 - An opened recipe lists the ways that can be made first, and then those that use the most leftover.
+- A new amount keeps the same recipe open, even if `m` now hides it, and the same tub chosen if it still fits. The list stays on its recipe if that's still listed. Otherwise, or after a new color or fabric, it goes to the closest.
+- Escape cancels a question, or quits if there hasn't been a search yet.
 - A tub holds its recipe as recipes.csv has it now. So a changed or one-off mix needs a recipe name of its own, though it needs no swatch.
-- ΔE is called a match below 1, close below 3, near below 10, and otherwise far. Ties keep the order of swatches.csv.
+- ΔE is called a match below 1, close below 3, near below 10, and otherwise far. The word goes by the unrounded ΔE, so 2.97 is shown as "3.0 close". Ties keep the order of swatches.csv.
 - In L\*a\*b\*, L is from 0 to 100, and a and b are from -128 to 127. Short hex such as #185 is refused, since it may be a Pantone number.
 - Names and headings match whatever their case. Other columns and blank rows are ignored, and cells may be separated by commas, semicolons or tabs. Decimals need a point.
 - The program exits with 1 and shows nothing if a file is missing, a cell is blank or invalid, a name is unknown, anything is given twice, or there are no swatches at all.
