@@ -84,6 +84,7 @@ pub type Way {
 // made come first, and then those that use the most leftover.
 pub fn ways(stocked: Shop, recipe: Formula, batch: Batch) -> List<Way> {
   claim every way in result { is_sound(way, stocked, recipe, batch) }
+  claim every way in result { way.obstacles == obstacles(way.plan, stocked.inks) }
 
   // No way is left out.
   claim any way in result { way.tub is none }
