@@ -22,6 +22,16 @@ test "a leftover can make up for an ink that has run out" {
   expect supply(shop_with([75, 0], [([1, 1], 50)]), formula_of([3, 1]), 100) == :with_leftover
 }
 
+test "rounding doesn't ask for an ink that has run out, when a tub has plenty of it" {
+  stocked = shop_with([5000, 0], [([0, 1], 900)])
+  recipe = formula_of([1, 2])
+  expect supply(stocked, recipe, each(100, 100.1, 100.2)) == :with_leftover
+
+  plan = ways(stocked, recipe, 100)[0].plan
+  expect plan.from_leftover == 66.6
+  expect plan.additions.map(addition => addition.weight) == [33.4, 0]
+}
+
 test "a leftover doesn't count if what it needs added isn't there" {
   stocked = shop_with([75, 0], [([1, 1], 40)])
   expect supply(stocked, formula_of([3, 1]), 100) == :blocked([(1, :short_by(25))])
