@@ -19,6 +19,24 @@ spec fn is_in_stock(plan: Mix, inks: [Ink]) -> Bool {
   }
 }
 
+// Whether the shelf has enough for a mix, unless it has too little for every mix that makes this
+// batch of the recipe from as much of the leftover.
+spec fn is_in_stock_if_possible(
+  plan: Mix,
+  recipe: Formula,
+  leftover: Formula,
+  inks: [Ink],
+) -> Bool {
+  every other: Mix {
+    if other.batch == plan.batch
+        and other.from_leftover == plan.from_leftover
+        and mix.makes(other, recipe, leftover)
+        and is_in_stock(other, inks) {
+      is_in_stock(plan, inks)
+    }
+  }
+}
+
 // Whether the shelf has all that a mix adds, and none of its inks has been rounded away.
 pub spec fn can_be_made(plan: Mix, inks: [Ink]) -> Bool {
   is_in_stock(plan, inks)
@@ -85,6 +103,12 @@ pub type Way {
 pub fn ways(stocked: Shop, recipe: Formula, batch: Batch) -> List<Way> {
   claim every way in result { is_sound(way, stocked, recipe, batch) }
   claim every way in result { way.obstacles == obstacles(way.plan, stocked.inks) }
+
+  // A way is never short of ink just because of how it was rounded.
+  claim every way in result {
+    start = if way.tub is some(at) { stocked.tubs[at].leftover.formula } else { recipe }
+    is_in_stock_if_possible(way.plan, recipe, start, stocked.inks)
+  }
 
   // No way is left out.
   claim any way in result { way.tub is none }
