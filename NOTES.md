@@ -16,7 +16,7 @@
 ## Other rules
 - The fabric is always asked for, and never assumed. A recipe with no swatch on that fabric isn't listed.
 - Weights are in steps of 0.1 g, up to 10,000 kg. A finer one is refused, not rounded. A recipe's parts have up to four decimals, and come to at most 10,000,000.
-- When shares don't fall on 0.1 g, those that lose the most by rounding down are rounded up. In a tie, that's the ink that recipes.csv has first.
+- When shares don't fall on 0.1 g, those that lose the most by rounding down are rounded up. In a tie, that's the ink that recipes.csv has first. An ink is passed over if the extra 0.1 g is just what the shelf lacks, unless no other can take it.
 - A mix can't be made if one of its inks rounds to 0 g and the leftover has none of it.
 - A mix starts from one tub at most. A recipe that's short of a base ink still counts as makeable if a tub makes up for it.
 - An opened recipe lists the ways that can be made first, and then those that use the most leftover.

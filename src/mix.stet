@@ -6,6 +6,9 @@ import ./formula { Formula, InkId, Parts }
 import ./grams { Batch, Grams, Tenths }
 import ./rounding
 
+// A base ink, and how much of it is on the shelf.
+pub data Ink { name: Text, stock: Grams }
+
 // What's in a tub.
 pub data Leftover { formula: Formula, weight: Grams }
 
@@ -22,10 +25,13 @@ pub type Mix {
   claim @from_leftover.units + @additions.sum(addition => addition.weight.units) == @batch.units
 
 // Returns the mix that makes a recipe from base inks alone.
-pub fn fresh(recipe: Formula, batch: Batch) -> Mix {
+pub fn fresh(recipe: Formula, batch: Batch, inks: [Ink]) -> Mix {
   claim result.batch == batch and result.from_leftover == 0
   claim result.additions.size == recipe.ingredients.size
   claim every addition in result.additions { not addition.is_in_leftover }
+  claim is_in_stock_if_possible(result, recipe, recipe, inks) by {
+    no_rounding_is_better(result, recipe, recipe, inks)
+  }
 
   // Each ink is within 0.1 g of its exact share.
   claim every i, ingredient in recipe.ingredients {
@@ -39,7 +45,8 @@ pub fn fresh(recipe: Formula, batch: Batch) -> Mix {
     batch,
     used: 0,
     held: List.filled(recipe.ingredients.size, Parts(0)),
-    held_total: 1,
+    held_total: recipe.total,
+    inks: inks,
   )
 }
 
@@ -66,14 +73,42 @@ pub spec fn makes(mix: Mix, recipe: Formula, leftover: Formula) -> Bool {
   }
 }
 
+pub spec fn is_in_stock(mix: Mix, inks: [Ink]) -> Bool {
+  every addition in mix.additions {
+    inks.get(addition.ink) is some(ink) and addition.weight <= ink.stock
+  }
+}
+
+// Whether the shelf has enough for a mix, unless it has too little for every mix that makes this
+// batch of the recipe from as much of the leftover.
+pub spec fn is_in_stock_if_possible(
+  mix: Mix,
+  recipe: Formula,
+  leftover: Formula,
+  inks: [Ink],
+) -> Bool {
+  every other: Mix {
+    if other.batch == mix.batch
+        and other.from_leftover == mix.from_leftover
+        and makes(other, recipe, leftover)
+        and is_in_stock(other, inks) {
+      is_in_stock(mix, inks)
+    }
+  }
+}
+
 // Returns the mix that uses as much of the leftover as it can, or none if adding ink to it can't
 // reach the recipe.
-pub fn from_leftover(recipe: Formula, batch: Batch, leftover: Leftover) -> Mix? {
+pub fn from_leftover(recipe: Formula, batch: Batch, leftover: Leftover, inks: [Ink]) -> Mix? {
   claim if result is some(mix) {
     mix.batch == batch
       and mix.from_leftover > 0
       and can_go_in(leftover, mix.from_leftover.units, recipe, batch)
       and makes(mix, recipe, leftover.formula)
+  }
+
+  claim if result is some(mix) { is_in_stock_if_possible(mix, recipe, leftover.formula, inks) } by {
+    if result is some(mix) { no_rounding_is_better(mix, recipe, leftover.formula, inks) }
   }
 
   // An ink is said to be in the leftover just when it is.
@@ -92,7 +127,7 @@ pub fn from_leftover(recipe: Formula, batch: Batch, leftover: Leftover) -> Mix? 
   held = try leftover.formula.lined_up_with(recipe)
   used = most_that_fits(recipe, batch, leftover.weight, held, leftover.formula.total)
   if used == 0 { return none }
-  top_up(recipe, batch, used, held, leftover.formula.total)
+  top_up(recipe, batch, used, held, leftover.formula.total, inks)
 }
 
 spec fn takes_all(leftover: Leftover, recipe: Formula, batch: Batch) -> Bool {
@@ -165,7 +200,14 @@ fn most_that_fits(
 }
 
 // Returns the mix that adds base inks to `used` of the leftover.
-fn top_up(recipe: Formula, batch: Batch, used: Grams, held: [Parts], held_total: Parts) -> Mix {
+fn top_up(
+  recipe: Formula,
+  batch: Batch,
+  used: Grams,
+  held: [Parts],
+  held_total: Parts,
+  inks: [Ink],
+) -> Mix {
   proved require held.size == recipe.ingredients.size and held_total > 0
   proved require used == 0 or held.sum() == held_total
   proved require fits(used.units, recipe, batch, held, held_total)
@@ -180,6 +222,15 @@ fn top_up(recipe: Formula, batch: Batch, used: Grams, held: [Parts], held_total:
   }
 
   claim every i, addition in result.additions { addition.is_in_leftover == (held[i] > 0) }
+
+  // If an ink is rounded up past its stock, those that are rounded down have none to spare.
+  claim every i, up in result.additions {
+    if excess(result, i, recipe, held[i], held_total) > 0 and exceeds_stock_by(up, 1, inks) {
+      every j, down in result.additions {
+        excess(result, j, recipe, held[j], held_total) >= 0 or exceeds_stock_by(down, 0, inks)
+      }
+    }
+  }
 
   var lacking = List<i128>()
   for at, wanted in recipe.ingredients {
@@ -199,7 +250,13 @@ fn top_up(recipe: Formula, batch: Batch, used: Grams, held: [Parts], held_total:
     lacking.push(share - brought)
   }
 
-  tenths = rounding.round_shares(lacking, i128(recipe.total) * held_total, batch.units - used.units)
+  stocks = recipe.ingredients.map(wanted => inks[wanted.ink].stock.units)
+  tenths = rounding.round_shares(
+    lacking,
+    i128(recipe.total) * held_total,
+    batch.units - used.units,
+    stocks,
+  )
   var additions = List<Addition>()
   for at, wanted in recipe.ingredients {
     invariant additions.size == at
@@ -208,5 +265,92 @@ fn top_up(recipe: Formula, batch: Batch, used: Grams, held: [Parts], held_total:
     additions.push(Addition { ink: wanted.ink, weight, is_in_leftover: held[at] > 0 })
   }
 
-  Mix { batch, from_leftover: used, additions }
+  made = Mix { batch, from_leftover: used, additions }
+  prove every i, addition in made.additions {
+    excess(made, i, recipe, held[i], held_total)
+        == tenths[i] * (recipe.total * held_total) - lacking[i]
+      and exceeds_stock_by(addition, tenths[i] - stocks[i], inks)
+  }
+
+  made
+}
+
+// How much more of the recipe's ink `at` a mix has than its exact share, if `held / held_total` of
+// the leftover is that ink.
+spec fn excess(mix: Mix, at: Int, recipe: Formula, held: Int, held_total: Int) -> Int {
+  require 0 <= at < recipe.ingredients.size and at < mix.additions.size
+
+  mix.additions[at].weight.units * (recipe.total * held_total)
+    + mix.from_leftover.units * held * recipe.total
+    - mix.batch.units * recipe.ingredients[at].parts * held_total
+}
+
+spec fn exceeds_stock_by(addition: Addition, tenths: Int, inks: [Ink]) -> Bool {
+  inks.get(addition.ink) is some(ink) and addition.weight.units == ink.stock.units + tenths
+}
+
+// An ink is rounded up past its stock only if those that are rounded down have none to spare. So
+// any other mix in stock would have less of that ink and no more of the rest, and weigh too little.
+proof fn no_rounding_is_better(mix: Mix, recipe: Formula, leftover: Formula, inks: [Ink]) {
+  require makes(mix, recipe, leftover)
+  require every i, up in mix.additions {
+    if excess(mix, i, recipe, leftover.parts_of(recipe.ingredients[i].ink), leftover.total) > 0
+        and exceeds_stock_by(up, 1, inks) {
+      every j, down in mix.additions {
+        excess(mix, j, recipe, leftover.parts_of(recipe.ingredients[j].ink), leftover.total) >= 0
+          or exceeds_stock_by(down, 0, inks)
+      }
+    }
+  }
+
+  claim is_in_stock_if_possible(mix, recipe, leftover, inks)
+
+  prove every other: Mix {
+    if other.batch == mix.batch
+        and other.from_leftover == mix.from_leftover
+        and makes(other, recipe, leftover)
+        and is_in_stock(other, inks) {
+      is_in_stock(mix, inks)
+    }
+  } by {
+    if other.batch == mix.batch
+        and other.from_leftover == mix.from_leftover
+        and makes(other, recipe, leftover) {
+      prove every i, addition in mix.additions {
+        step = other.additions[i].weight.units - addition.weight.units
+        step == 0
+          or (step == 1
+            and excess(mix, i, recipe, leftover.parts_of(recipe.ingredients[i].ink), leftover.total)
+              < 0)
+          or (step == -1
+            and excess(mix, i, recipe, leftover.parts_of(recipe.ingredients[i].ink), leftover.total)
+              > 0)
+      } by {
+        one_step_apart(
+          mix.additions[i].weight.units,
+          other.additions[i].weight.units,
+          recipe.total * leftover.total,
+          excess(mix, i, recipe, leftover.parts_of(recipe.ingredients[i].ink), leftover.total),
+        )
+      }
+
+      some_is_heavier(other.additions, mix.additions)
+    }
+  }
+}
+
+proof fn one_step_apart(one: Int, other: Int, scale: Int, over: Int) {
+  require over.abs() < scale and (over + other * scale - one * scale).abs() < scale
+  claim other == one or (other == one + 1 and over < 0) or (other == one - 1 and over > 0)
+}
+
+proof fn some_is_heavier(one: [Addition], other: [Addition]) {
+  require one.size == other.size
+  claim if every i in 0..one.size { one[i].weight <= other[i].weight } {
+    one.sum(addition => addition.weight.units) < other.sum(addition => addition.weight.units)
+      or (one.sum(addition => addition.weight.units) == other.sum(addition => addition.weight.units)
+        and every i in 0..one.size { one[i].weight == other[i].weight })
+  }
+
+  if one.size > 0 { some_is_heavier(one[..one.size - 1], other[..one.size - 1]) }
 }

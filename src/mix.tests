@@ -1,19 +1,21 @@
 import ./formula { Ingredient }
 import ./helpers { formula_of }
 
+const plenty = List.filled(3, Ink { name: "ink", stock: 10_000_000 })
+
 fn Mix.weights(self) -> List<Grams> { @additions.map(addition => addition.weight) }
 
 test "a recipe is scaled up or down to the batch" {
-  expect fresh(formula_of([60, 30, 10]), 2500).weights() == [1500, 750, 250]
-  expect fresh(formula_of([6000, 3000, 1000]), 5).weights() == [3, 1.5, 0.5]
+  expect fresh(formula_of([60, 30, 10]), 2500, plenty).weights() == [1500, 750, 250]
+  expect fresh(formula_of([6000, 3000, 1000]), 5, plenty).weights() == [3, 1.5, 0.5]
 }
 
 test "thirds still add up" {
-  expect fresh(formula_of([1, 1, 1]), 100).weights().sorted() == [33.3, 33.3, 33.4]
+  expect fresh(formula_of([1, 1, 1]), 100, plenty).weights().sorted() == [33.3, 33.3, 33.4]
 }
 
 test "the largest batch of the largest recipe is exact" {
-  mix = fresh(formula_of([99_999_999_000, 1000]), 10_000_000)
+  mix = fresh(formula_of([99_999_999_000, 1000]), 10_000_000, plenty)
   expect mix.weights() == [9_999_999.9, 0.1]
 }
 
@@ -21,7 +23,7 @@ fn tub(parts: [Int], weight: Grams) -> Leftover { Leftover { formula: formula_of
 
 // Returns how much of the leftover is used, and what's added to it.
 fn plan(parts: [Int], batch: Batch, leftover: Leftover) -> (Grams, List<Grams>)? {
-  mix = try from_leftover(formula_of(parts), batch, leftover)
+  mix = try from_leftover(formula_of(parts), batch, leftover, plenty)
   (mix.from_leftover, mix.weights())
 }
 

@@ -111,7 +111,10 @@ fn PlainShop.way(self, recipe: Int, batch: Int, tub: Int?, used: Int) -> PlainWa
   scale = @total(recipe) * @total(start)
   lacks = @recipes[recipe].map(((ink, _)) => @lack(ink, recipe, batch, start, used))
   spare = batch - used - lacks.sum(lack => lack / scale)
-  rounded_up = List.filled_by(lacks.size, at => at).sorted_by(at => -(lacks[at] % scale))
+  rounded_up = List
+    .filled_by(lacks.size, at => at)
+    .filter(at => lacks[at] % scale > 0)
+    .sorted_by(at => (lacks[at] / scale == @stocks[@recipes[recipe][at].0], -(lacks[at] % scale)))
 
   var lines = List<PlainLine>(), problems = List<Text>()
   for at, (ink, _) in @recipes[recipe] {

@@ -4,8 +4,8 @@ import unicode
 import ./color
 import ./formula { Formula, Ingredient, Parts }
 import ./grams { Grams }
-import ./mix { Leftover }
-import ./shop { Ink, Recipe, Shop, Swatch, Tub }
+import ./mix { Ink, Leftover }
+import ./shop { Recipe, Shop, Swatch, Tub }
 
 pub type Sheet = inks | recipes | swatches | tubs
 

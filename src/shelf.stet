@@ -1,8 +1,8 @@
 // Decides which mixes can be made from what's on the shelf.
 import ./formula { Formula, InkId }
 import ./grams { Batch, Grams }
-import ./mix { Addition, Mix }
-import ./shop { Ink, Shop }
+import ./mix { Addition, Ink, Mix }
+import ./shop { Shop }
 
 // Why an ink can't go into a mix. `too_little` means that its share rounds to nothing, so the batch
 // would be missing one of the recipe's inks.
@@ -13,33 +13,9 @@ pub fn obstacle(addition: Addition, stock: Grams) -> Obstacle? {
   if addition.weight == 0 and not addition.is_in_leftover { :too_little } else { none }
 }
 
-spec fn is_in_stock(plan: Mix, inks: [Ink]) -> Bool {
-  every addition in plan.additions {
-    inks.get(addition.ink) is some(ink) and addition.weight <= ink.stock
-  }
-}
-
-// Whether the shelf has enough for a mix, unless it has too little for every mix that makes this
-// batch of the recipe from as much of the leftover.
-spec fn is_in_stock_if_possible(
-  plan: Mix,
-  recipe: Formula,
-  leftover: Formula,
-  inks: [Ink],
-) -> Bool {
-  every other: Mix {
-    if other.batch == plan.batch
-        and other.from_leftover == plan.from_leftover
-        and mix.makes(other, recipe, leftover)
-        and is_in_stock(other, inks) {
-      is_in_stock(plan, inks)
-    }
-  }
-}
-
 // Whether the shelf has all that a mix adds, and none of its inks has been rounded away.
 pub spec fn can_be_made(plan: Mix, inks: [Ink]) -> Bool {
-  is_in_stock(plan, inks)
+  mix.is_in_stock(plan, inks)
     and every addition in plan.additions { addition.weight > 0 or addition.is_in_leftover }
 }
 
@@ -73,20 +49,24 @@ pub type Supply = with_leftover | fresh | blocked(List<(InkId, Obstacle)>)
 
 pub fn supply(stocked: Shop, recipe: Formula, batch: Batch) -> Supply {
   claim (result is :with_leftover) == any tub in stocked.tubs {
-    mix.from_leftover(recipe, batch, tub.leftover) is some(plan) and can_be_made(plan, stocked.inks)
+    mix.from_leftover(recipe, batch, tub.leftover, stocked.inks) is some(plan)
+      and can_be_made(plan, stocked.inks)
   }
 
-  claim if result is :fresh { can_be_made(mix.fresh(recipe, batch), stocked.inks) }
+  claim if result is :fresh {
+    can_be_made(mix.fresh(recipe, batch, stocked.inks), stocked.inks)
+  }
+
   claim if result is :blocked(why) {
-    not why.is_empty() and why == obstacles(mix.fresh(recipe, batch), stocked.inks)
+    not why.is_empty() and why == obstacles(mix.fresh(recipe, batch, stocked.inks), stocked.inks)
   }
 
   for tub in stocked.tubs {
-    plan = mix.from_leftover(recipe, batch, tub.leftover) else continue
+    plan = mix.from_leftover(recipe, batch, tub.leftover, stocked.inks) else continue
     if obstacles(plan, stocked.inks).is_empty() { return :with_leftover }
   }
 
-  in_the_way = obstacles(mix.fresh(recipe, batch), stocked.inks)
+  in_the_way = obstacles(mix.fresh(recipe, batch, stocked.inks), stocked.inks)
   if in_the_way.is_empty() { :fresh } else { :blocked(in_the_way) }
 }
 
@@ -107,7 +87,7 @@ pub fn ways(stocked: Shop, recipe: Formula, batch: Batch) -> List<Way> {
   // A way is never short of ink just because of how it was rounded.
   claim every way in result {
     start = if way.tub is some(at) { stocked.tubs[at].leftover.formula } else { recipe }
-    is_in_stock_if_possible(way.plan, recipe, start, stocked.inks)
+    mix.is_in_stock_if_possible(way.plan, recipe, start, stocked.inks)
   }
 
   // No way is left out.
@@ -123,12 +103,12 @@ pub fn ways(stocked: Shop, recipe: Formula, batch: Batch) -> List<Way> {
     if way.obstacles.is_empty() { result[0].obstacles.is_empty() }
   }
 
-  plain = mix.fresh(recipe, batch)
+  plain = mix.fresh(recipe, batch, stocked.inks)
   var found: List<Way> = [Way { tub: none, plan: plain, obstacles: obstacles(plain, stocked.inks) }]
   for at, tub in stocked.tubs {
     invariant every way in found { is_sound(way, stocked, recipe, batch) }
 
-    plan = mix.from_leftover(recipe, batch, tub.leftover) else continue
+    plan = mix.from_leftover(recipe, batch, tub.leftover, stocked.inks) else continue
     found.push(Way { tub: at, plan, obstacles: obstacles(plan, stocked.inks) })
   }
 

@@ -1,10 +1,8 @@
 // What the shop knows and has: its base inks, past recipes, measured swatches and leftover tubs.
 import ./color { Difference, Lab }
 import ./formula { Formula }
-import ./grams { Grams }
-import ./mix { Leftover }
+import ./mix { Ink, Leftover }
 
-pub data Ink { name: Text, stock: Grams }
 pub data Recipe { name: Text, formula: Formula }
 
 // A position in the shop's list of recipes.

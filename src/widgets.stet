@@ -3,8 +3,8 @@ import extra/tui { Run, Style }
 import ./color { Difference, Lab }
 import ./formula { InkId }
 import ./grams
+import ./mix { Ink }
 import ./shelf { Obstacle }
-import ./shop { Ink }
 
 pub const bold = Style { bold: true }
 pub const dim = Style { dim: true }
