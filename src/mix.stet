@@ -171,7 +171,7 @@ pub fn batch_to_use_up(recipe: Formula, leftover: Leftover) -> Batch? {
   Batch.of(Tenths.units(try Int.of(tenths)))
 }
 
-// In the rest of this file, `held[i] / held_total` of the leftover is the recipe's ink i.
+// Below, `held[i] / held_total` of the leftover is the recipe's ink i.
 spec fn fits(tenths: Int, recipe: Formula, batch: Batch, held: [Parts], held_total: Int) -> Bool {
   every i in 0..held.size {
     tenths * held[i] * recipe.total <= batch.units * recipe.ingredients[i].parts * held_total
@@ -199,7 +199,8 @@ fn most_that_fits(
   most
 }
 
-// Returns the mix that adds base inks to `used` of the leftover.
+// Returns the mix that adds base inks to `used` of the leftover. The stock only decides which
+// shares are rounded up.
 fn top_up(
   recipe: Formula,
   batch: Batch,
@@ -238,7 +239,6 @@ fn top_up(
     invariant lacking.sum()
       == batch.units * recipe.ingredients[..at].sum(done => done.parts) * held_total
         - used.units * held[..at].sum() * recipe.total
-    invariant lacking.size == at
     invariant every i in 0..at {
       lacking[i]
         == batch.units * recipe.ingredients[i].parts * held_total
@@ -285,6 +285,12 @@ spec fn excess(mix: Mix, at: Int, recipe: Formula, held: Int, held_total: Int) -
     - mix.batch.units * recipe.ingredients[at].parts * held_total
 }
 
+spec fn excess_with(leftover: Formula, mix: Mix, at: Int, recipe: Formula) -> Int {
+  require 0 <= at < recipe.ingredients.size and at < mix.additions.size
+
+  excess(mix, at, recipe, leftover.parts_of(recipe.ingredients[at].ink), leftover.total)
+}
+
 spec fn exceeds_stock_by(addition: Addition, tenths: Int, inks: [Ink]) -> Bool {
   inks.get(addition.ink) is some(ink) and addition.weight.units == ink.stock.units + tenths
 }
@@ -294,11 +300,9 @@ spec fn exceeds_stock_by(addition: Addition, tenths: Int, inks: [Ink]) -> Bool {
 proof fn no_rounding_is_better(mix: Mix, recipe: Formula, leftover: Formula, inks: [Ink]) {
   require makes(mix, recipe, leftover)
   require every i, up in mix.additions {
-    if excess(mix, i, recipe, leftover.parts_of(recipe.ingredients[i].ink), leftover.total) > 0
-        and exceeds_stock_by(up, 1, inks) {
+    if excess_with(leftover, mix, i, recipe) > 0 and exceeds_stock_by(up, 1, inks) {
       every j, down in mix.additions {
-        excess(mix, j, recipe, leftover.parts_of(recipe.ingredients[j].ink), leftover.total) >= 0
-          or exceeds_stock_by(down, 0, inks)
+        excess_with(leftover, mix, j, recipe) >= 0 or exceeds_stock_by(down, 0, inks)
       }
     }
   }
@@ -319,32 +323,29 @@ proof fn no_rounding_is_better(mix: Mix, recipe: Formula, leftover: Formula, ink
       prove every i, addition in mix.additions {
         step = other.additions[i].weight.units - addition.weight.units
         step == 0
-          or (step == 1
-            and excess(mix, i, recipe, leftover.parts_of(recipe.ingredients[i].ink), leftover.total)
-              < 0)
-          or (step == -1
-            and excess(mix, i, recipe, leftover.parts_of(recipe.ingredients[i].ink), leftover.total)
-              > 0)
+          or (step == 1 and excess_with(leftover, mix, i, recipe) < 0)
+          or (step == -1 and excess_with(leftover, mix, i, recipe) > 0)
       } by {
         one_step_apart(
           mix.additions[i].weight.units,
           other.additions[i].weight.units,
           recipe.total * leftover.total,
-          excess(mix, i, recipe, leftover.parts_of(recipe.ingredients[i].ink), leftover.total),
+          excess_with(leftover, mix, i, recipe),
         )
       }
 
-      some_is_heavier(other.additions, mix.additions)
+      no_heavier_in_total(other.additions, mix.additions)
     }
   }
 }
 
+// Two weights that are both within a step of one share are equal, or lie on either side of it.
 proof fn one_step_apart(one: Int, other: Int, scale: Int, over: Int) {
   require over.abs() < scale and (over + other * scale - one * scale).abs() < scale
   claim other == one or (other == one + 1 and over < 0) or (other == one - 1 and over > 0)
 }
 
-proof fn some_is_heavier(one: [Addition], other: [Addition]) {
+proof fn no_heavier_in_total(one: [Addition], other: [Addition]) {
   require one.size == other.size
   claim if every i in 0..one.size { one[i].weight <= other[i].weight } {
     one.sum(addition => addition.weight.units) < other.sum(addition => addition.weight.units)
@@ -352,5 +353,7 @@ proof fn some_is_heavier(one: [Addition], other: [Addition]) {
         and every i in 0..one.size { one[i].weight == other[i].weight })
   }
 
-  if one.size > 0 { some_is_heavier(one[..one.size - 1], other[..one.size - 1]) }
+  if one.size > 0 {
+    no_heavier_in_total(one[..one.size - 1], other[..one.size - 1])
+  }
 }
