@@ -126,11 +126,15 @@ const two_fabrics = Sheets {
     """,
 }
 
-// The window is wide enough that no row ends in an ellipsis.
-fn rows_after(shop_sheets: Sheets, keys: Str) -> List<Text> {
-  var state = App.new(shop_sheets.to_shop()), session = ui.Session.new((100, 24))
+fn rows_at(size: (Int, Int), shop_sheets: Sheets, keys: Str) -> List<Text> {
+  var state = App.new(shop_sheets.to_shop()), session = ui.Session.new(size)
   session.send_keys(keys)
   colored_rows(render(edit session, edit state))
+}
+
+// The window is wide enough that each row fits.
+fn rows_after(shop_sheets: Sheets, keys: Str) -> List<Text> {
+  rows_at((100, 24), shop_sheets, keys)
 }
 
 // Returns the patches on the screen, from the top down.
@@ -206,6 +210,42 @@ test "in a short window, the last weight can be scrolled to" {
   expect screen.contains("in 4 steps (Tab and arrows scroll)") and not screen.contains("Green")
   session.send_keys("\t{down}{down}")
   expect render(edit session, edit state).text().contains("Green")
+}
+
+// Puts these words in front of the name of each ink, recipe, fabric and tub.
+fn with_longer_names(words: Str) -> Sheets {
+  var texts = sample
+  for name in [
+    "White", "Blue", "Green", "Red", "Harbor", "Lagoon", "Sky", "Rose", "Black", "Pink",
+  ] {
+    longer = "{words} {name}"
+    texts = Sheets {
+      inks: texts.inks.replace(name, longer),
+      recipes: texts.recipes.replace(name, longer),
+      swatches: texts.swatches.replace(name, longer),
+      tubs: texts.tubs.replace(name, longer),
+    }
+  }
+
+  texts
+}
+
+test "fabrics whose names differ only at the end can be told apart" {
+  shop_sheets = with_longer_names("Heavy cotton 5.3 oz short sleeve crew neck tee in")
+  screen = rows_at((80, 24), shop_sheets, "teal\r500\r").join("\n")
+  expect screen.contains("White") and screen.contains("Black")
+}
+
+test "inks whose names differ only at the end can be told apart on the sheet" {
+  shop_sheets = with_longer_names("Low-cure plastisol mixing")
+  screen = rows_at((80, 30), shop_sheets, "{open_harbor}{down}").join("\n")
+  sheet = screen.cut_text("Weigh out").1 else panic("there's no sheet")
+  expect sheet.contains("White") and sheet.contains("Blue") and sheet.contains("Green")
+}
+
+test "a shortage in the sample shop names its ink in full at 80 columns" {
+  rows = rows_at((80, 24), sample_folder, "teal\r25kg\r{down}\r\r")
+  expect not rows.any(row => row.contains("…"))
 }
 
 test "Escape goes back to the same place in the list" {
