@@ -248,6 +248,23 @@ test "a shortage in the sample shop names its ink in full at 80 columns" {
   expect not rows.any(row => row.contains("…"))
 }
 
+// Only a panel's title may be cut, since it has to fit in the border.
+test "no name, weight or reason is cut off, from 80 columns up" (
+  words: u8,
+  letters: u8,
+  spare_columns: u8,
+  batch: grams.Batch,
+) {
+  word = "x".repeat(1 + letters % 30)
+  var state = App.new(with_longer_names("{word} ".repeat(words % 4)).to_shop())
+  var session = ui.Session.new((80 + spare_columns % 60, 80))
+  for keys in ["teal\r{batch}\r", "{down}\r", "{down}\r", down] {
+    session.send_keys(keys)
+    screen = render(edit session, edit state).text()
+    expect screen.lines().filter(line => line.contains("…") and not line.starts_with("╭")) == []
+  }
+}
+
 test "Escape goes back to the same place in the list" {
   expect screen_after([open_harbor, escape, "\r"]) == screen_after([open_harbor])
 }
