@@ -21,6 +21,7 @@
 - A mix starts from one tub at most. A recipe that's short of a base ink still counts as makeable if a tub makes up for it.
 - An opened recipe lists the ways that can be made first, and then those that use the most leftover.
 - A new amount keeps the same recipe open, even if `m` now hides it, and the same tub chosen if it still fits. The list stays on its recipe if that's still listed. Otherwise, or after a new color or fabric, it goes to the closest.
+- A long name or reason wraps onto more rows. From 80 columns up, only a panel's title is ever cut short.
 - Escape cancels a question, or quits if there hasn't been a search yet.
 - A tub holds its recipe as recipes.csv has it now. So a changed or one-off mix needs a recipe name of its own, though it needs no swatch.
 - ΔE is called a match below 1, close below 3, near below 10, and otherwise far. The word goes by the unrounded ΔE, so 2.97 is shown as "3.0 close". Ties keep the order of swatches.csv.

@@ -12,10 +12,10 @@ pub fn show(edit current: Search, open: Opened) {
   comparison(current, open.found)
   ui.with_size((_, rows) => {
     // Each panel has two borders and a heading. The weights get more of what's left.
-    room = rows - 6
-    way_rows = min(open.ways.size, max(room * 2 / 5, 1))
-    way_list(edit current, open, way_rows)
-    weighing(current.shop.value, open.ways[open.chosen], room - way_rows)
+    way_list(edit current, open, max((rows - 6) * 2 / 5, 1))
+    ui.with_size((columns, rows_left) => {
+      weighing(current.shop.value, open.ways[open.chosen], columns, rows_left)
+    })
   })
 
   if ui.is_pressed(:escape, help: "back") { current.close() }
@@ -38,7 +38,7 @@ fn comparison(current: Search, found: Match) {
 
 fn color_line(shade: Lab, caption: Str) {
   text = " {shade.describe().pad_end(26)} {caption}"
-  ui.styled_text([widgets.patch(shade, 8), Run { text }], wraps: false)
+  ui.styled_text([widgets.patch(shade, 8), Run { text }])
 }
 
 // Says which way the measured color is off, leaving out steps that are too small to see.
@@ -63,11 +63,11 @@ const way_columns = [
   ui.TableColumn { title: "Can it be made?", width: :fill },
 ]
 
-fn way_list(edit current: Search, open: Opened, rows: Size) {
+fn way_list(edit current: Search, open: Opened, max_rows: Size) {
   count = open.ways.size
   tubs = current.shop.tubs.size.with_noun("leftover tub", "leftover tubs")
   ui.panel("{(count - 1).with_commas()} of {tubs} can be turned into it", () => {
-    height = ui.Length.fixed(1 + rows)
+    height = ui.Length.at_most(1 + max_rows)
     chosen = ui.table_list(
       "ways",
       way_columns,
@@ -82,13 +82,13 @@ fn way_list(edit current: Search, open: Opened, rows: Size) {
 
 fn way_cell(stocked: Shop, way: Way, column: Size) {
   match column {
-    0 => ui.label(if way.tub is some(at) { tub_title(stocked, at) } else { "Base inks alone" })
+    0 => ui.text(if way.tub is some(at) { tub_title(stocked, at) } else { "Base inks alone" })
     1 => ui.label(
       if way.tub is none { "" } else { grams.show(way.plan.from_leftover) },
       align: :right,
     )
     _ if way.obstacles.is_empty() => ui.label("Yes", style: good)
-    else => ui.label("No: {widgets.obstacles_text(way.obstacles, stocked.inks)}", style: bad)
+    else => ui.text("No: {widgets.obstacles_text(way.obstacles, stocked.inks)}", style: bad)
   }
 }
 
@@ -145,16 +145,21 @@ fn steps(stocked: Shop, way: Way) -> List<Step> {
 }
 
 // The scale isn't zeroed between steps, so the last reading is the batch weight.
-fn weighing(stocked: Shop, way: Way, rows: Int) {
+fn weighing(stocked: Shop, way: Way, columns: Size, rows: Size) {
   listed = steps(stocked, way)
-  width = ui.Length.fixed(max(grams.show(way.plan.batch).size, 11))
-  hint = if listed.size > rows { " in {listed.size} steps (Tab and arrows scroll)" } else { "" }
+  weight_width = max(grams.show(way.plan.batch).size, 11)
+
+  // Names and notes wrap in what's left by the weights, two borders, the gaps and a scroll bar.
+  text_width = max((columns - 2 * weight_width - 7) / 2, 1)
+  rows_needed =
+    listed.sum(step => max(height_of(step.name, text_width), height_of(step.note, text_width)))
+  fits = rows_needed <= rows - 3  // The borders and the heading take three.
+  hint = if not fits { " in {listed.size} steps (Tab and arrows scroll)" } else { "" }
   ui.panel("Weigh out {grams.show(way.plan.batch)}{hint}", height: :fill, () => {
     ui.row(gap: 1, () => {
-      ui.label("Ingredient", style: bold, width: :fill)
-      ui.label("Add", style: bold, align: :right, width: width)
-      ui.label("Scale reads", style: bold, align: :right, width: width)
-      ui.label("", width: :fill)
+      ui.label("Ingredient", style: bold, width: :fixed(text_width))
+      ui.label("Add", style: bold, align: :right, width: :fixed(weight_width))
+      ui.label("Scale reads", style: bold, align: :right, width: :fixed(weight_width))
     })
 
     ui.scroll("steps", () => {
@@ -162,12 +167,15 @@ fn weighing(stocked: Shop, way: Way, rows: Int) {
       for step in listed {
         reading += step.weight
         ui.row(gap: 1, () => {
-          ui.label(step.name, width: :fill)
-          ui.label(grams.show(step.weight), style: bold, align: :right, width: width)
-          ui.label(grams.show(reading), align: :right, width: width)
-          ui.label(" {step.note}", style: step.style, width: :fill)
+          ui.text(step.name, width: :fixed(text_width))
+          ui.label(grams.show(step.weight), style: bold, align: :right, width: :fixed(weight_width))
+          ui.label(grams.show(reading), align: :right, width: :fixed(weight_width))
+          ui.label("")
+          ui.text(step.note, style: step.style, width: :fixed(text_width))
         })
       }
     })
   })
 }
+
+fn height_of(text: Str, width: Size) -> Size { tui.wrap([Run { text }], width).size }

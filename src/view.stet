@@ -53,7 +53,7 @@ fn job_line(job: Job) {
     Run { text: " on " },
     Run { text: job.fabric, style: bold },
   ]
-  ui.styled_text(runs, wraps: false)
+  ui.styled_text(runs)
 }
 
 const result_columns = [
@@ -92,11 +92,11 @@ fn result_cell(current: Search, listing: Listing, column: Size) {
     0 => ui.styled_text([widgets.patch(listing.found.swatch.color, 4)], wraps: false)
     1 => ui.label(widgets.difference_text(listing.found.difference), align: :right)
     2 => ui.label(widgets.closeness(listing.found.difference), style: dim)
-    3 => ui.label(current.recipe_of(listing.found.swatch).name)
+    3 => ui.text(current.recipe_of(listing.found.swatch).name)
     else => match listing.supply {
       :with_leftover => ui.label("Yes, from a leftover", style: good)
       :fresh => ui.label("Yes", style: good)
-      :blocked(why) => ui.label("No: {widgets.obstacles_text(why, current.shop.inks)}", style: bad)
+      :blocked(why) => ui.text("No: {widgets.obstacles_text(why, current.shop.inks)}", style: bad)
     }
   }
 }
@@ -128,16 +128,15 @@ fn amount_dialog(edit state: App) {
 fn fabric_dialog(edit state: App) {
   ui.dialog("fabric", "On what fabric?", width: :fixed(60), () => {
     count = state.fabrics.value.size
-    height = ui.Length.fixed(min(count, 10))
     state.highlighted_fabric = ui.list(
       "fabrics",
       count,
       state.highlighted_fabric,
-      height: height,
+      height: :at_most(10),
       item: at => {
         (name, measured) = state.fabrics.value[at]
         ui.row(gap: 1, () => {
-          ui.label(name, width: :fill)
+          ui.text(name, width: :fill)
           ui.label(measured.with_noun("recipe", "recipes"), style: dim)
         })
       },

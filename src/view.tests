@@ -265,6 +265,18 @@ test "no name, weight or reason is cut off, from 80 columns up" (
   }
 }
 
+test "the sheet says that it scrolls just when some of it is out of sight" {
+  shop_sheets = with_longer_names("low-cure plastisol ".repeat(each(0..3)))
+  rows = rows_at((each(80, 81, 100), each(14..36)), shop_sheets, open_harbor)
+  sheet = rows.join("\n").cut_text("Weigh out").1 else panic("there's no sheet")
+  expect sheet.contains("Tab and arrows scroll") == not sheet.contains("Green")
+}
+
+test "wrapping leaves room for the weights in a narrow window" {
+  expect rows_at((each(40..80), 24), sample, open_harbor)
+    .any(row => row.contains("300.0 g 300.0 g"))
+}
+
 test "Escape goes back to the same place in the list" {
   expect screen_after([open_harbor, escape, "\r"]) == screen_after([open_harbor])
 }
