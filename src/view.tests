@@ -277,6 +277,12 @@ test "wrapping leaves room for the weights in a narrow window" {
     .any(row => row.contains("300.0 g 300.0 g"))
 }
 
+test "another way's sheet starts at its first step, though the last one was scrolled" {
+  var state = App.new(sample.to_shop()), session = ui.Session.new((80, 15))
+  session.send_keys("{open_harbor}{down}\t{down}{down}\t\x1b[A")
+  expect colored_rows(render(edit session, edit state)).any(row => row.contains("stays in the tub"))
+}
+
 test "Escape goes back to the same place in the list" {
   expect screen_after([open_harbor, escape, "\r"]) == screen_after([open_harbor])
 }
