@@ -1,5 +1,6 @@
 // A Session runs the view with no terminal.
 import ./helpers { colored_rows, sample }
+import ./mix
 import ./sheets { Sheets }
 
 const down = "\x1b[B"
@@ -281,6 +282,25 @@ test "another way's sheet starts at its first step, though the last one was scro
   var state = App.new(sample.to_shop()), session = ui.Session.new((80, 15))
   session.send_keys("{open_harbor}{down}\t{down}{down}\t\x1b[A")
   expect colored_rows(render(edit session, edit state)).any(row => row.contains("stays in the tub"))
+}
+
+test "whatever was pressed before, a new sheet starts at its first step" (choices: List<u8>) {
+  keys = [down, "\x1b[A", "\t", "\t{down}{down}\t", "w", "a400\r", "a900\r"]
+  var state = App.new(sample.to_shop()), session = ui.Session.new((100, 15))
+  var shown: mix.Mix? = none
+  session.send_keys(open_harbor)
+  for choice in choices.first_items(30) {
+    rows = colored_rows(render(edit session, edit state))
+    open = state.search?.opened else panic("it was closed")
+    way = open.ways[open.chosen]
+    if shown != way.plan {
+      heading = rows.find("Ingredient Add Scale reads") else panic("there's no sheet")
+      expect rows[heading + 1].starts_with(if way.tub is none { "White" } else { "Sky tub" })
+    }
+
+    shown = way.plan
+    session.send_keys(keys[choice % keys.size])
+  }
 }
 
 test "Escape goes back to the same place in the list" {
