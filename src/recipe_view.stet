@@ -162,7 +162,8 @@ fn weighing(stocked: Shop, way: Way, columns: Size, rows: Size) {
       ui.label("Scale reads", style: bold, align: :right, width: :fixed(weight_width))
     })
 
-    ui.scroll("steps", () => {
+    // Another way or amount starts again at its first step.
+    ui.component("{way.tub else -1} {way.plan.batch}", () => ui.scroll("steps", () => {
       var reading = Grams(0)
       for step in listed {
         reading += step.weight
@@ -174,7 +175,7 @@ fn weighing(stocked: Shop, way: Way, columns: Size, rows: Size) {
           ui.text(step.note, style: step.style, width: :fixed(text_width))
         })
       }
-    })
+    }))
   })
 }
 
