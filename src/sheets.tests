@@ -5,6 +5,11 @@ const good = Sheets {
   tubs: "tub,recipe,grams\nT1,sky,250.5\n",
 }
 
+fn mistake_in(texts: Sheets) -> Mistake? {
+  _ = texts.to_shop() catch mistake { return mistake }
+  none
+}
+
 // Returns what's reported when a row is added to a sheet.
 fn complaint(sheet: Sheet, row: Str) -> Text {
   var changed = good
@@ -15,11 +20,8 @@ fn complaint(sheet: Sheet, row: Str) -> Text {
     :tubs => changed.tubs.add(row)
   }
 
-  _ = changed.to_shop() catch mistake {
-    return "{mistake.sheet.file()} {mistake.row}: {mistake.message}"
-  }
-
-  "none"
+  mistake = mistake_in(changed) else return "none"
+  "{mistake.sheet.file()} {mistake.row}: {mistake.message}"
 }
 
 // Returns the recipe and the lightness of each swatch on a fabric.
@@ -49,6 +51,24 @@ test "each tub has its own name, recipe and weight" {
 test "a spreadsheet's habits are accepted" {
   inks = "\u{feff}Notes;Grams ;INK\r\nnew drum;1500;White\r\n;;\r\n;0;\"Blue\"\r\n"
   expect Sheets { ..good, inks }.to_shop() == good.to_shop()
+}
+
+test "a blank row is ignored, even above the headings" {
+  inks = each(",\nink,grams\nWhite,1500\nBlue,0", "ink,grams\nWhite,1500\n \nBlue,0")
+  expect Sheets { ..good, inks }.to_shop() == good.to_shop()
+}
+
+test "other columns are ignored, whatever their headings" {
+  inks = each(
+    "ink,grams,Notes,Notes\nWhite,1500,,\nBlue,0,,",
+    "ink,grams,maker; code; lot; date\nWhite,1500,Rio; 110\nBlue,0,Rio; 240",
+  )
+  expect Sheets { ..good, inks }.to_shop() == good.to_shop()
+}
+
+test "a mistake is reported in the row that a spreadsheet shows it in" {
+  (inks, row) = each(("\n\nink,gram", 3), ("ink,grams,note\nWhite,1,\"a\nb\nc\"\nBlue,1,5,", 3))
+  expect mistake_in(Sheets { ..good, inks })?.row == row
 }
 
 test "cells may be separated by tabs" {
