@@ -1,3 +1,5 @@
+import random { Rng }
+
 const good = Sheets {
   inks: "ink,grams\nWhite,1.5kg\nBlue,0\n",
   recipes: "recipe,ink,parts\nSky,White,90\nSnow,White,1\nSky,Blue,10.5\n",
@@ -69,6 +71,64 @@ test "other columns are ignored, whatever their headings" {
 test "a mistake is reported in the row that a spreadsheet shows it in" {
   (inks, row) = each(("\n\nink,gram", 3), ("ink,grams,note\nWhite,1,\"a\nb\nc\"\nBlue,1,5,", 3))
   expect mistake_in(Sheets { ..good, inks })?.row == row
+}
+
+const remarks: List<Text> = [
+  "",
+  " ",
+  "Notes",
+  "notes",
+  "a; b; c; d",
+  "a, b, c, d",
+  "a\tb",
+  "a\nb",
+  `5"`,
+]
+
+// Writes a table as a spreadsheet might, with other columns and blank rows anywhere. Returns the
+// text and the number of each of the table's rows.
+fn with_clutter(cells: [[Str; 2]], edit rng: Rng) -> (Text, List<Int>) {
+  separator: csv.Separator = match rng.below(3) {
+    0 => ','
+    1 => ';'
+    else => '\t'
+  }
+
+  var columns: List<Int?> = [0, 1], numbers = List<Int>(), written = 0
+  columns.grow_by(rng.below(4), none)
+  rng.shuffle(edit columns)
+
+  var writer = csv.Writer.for_programs(separator)
+  for row in cells {
+    for _ in 0..rng.below(3) {
+      writer.write_row(List.filled(1 + rng.below(columns.size), Text(" ".repeat(rng.below(2)))))
+      written += 1
+    }
+
+    for column in columns {
+      writer.write_cell(if column is some(at) { row[at] } else { remarks[rng.below(remarks.size)] })
+    }
+
+    writer.end_row()
+    written += 1
+    numbers.push(written)
+  }
+
+  (writer.take_text(), numbers)
+}
+
+test "blank rows and other columns never change the shop" (seed: u64) {
+  var rng = random.new(seed)
+  (inks, _) = with_clutter([["ink", "grams"], ["White", "1500"], ["Blue", "0"]], edit rng)
+  expect Sheets { ..good, inks }.to_shop() == good.to_shop()
+}
+
+test "blank rows and other columns never put a mistake in the wrong row" (seed: u64) {
+  var rng = random.new(seed)
+  (inks, numbers) = with_clutter([["ink", "grams"], ["White", "1500"], ["Blue", "0"]], edit rng)
+  for (right, wrong, at) in [("grams", "gram", 0), ("1500", "lots", 1), ("Blue", `Bl"ue`, 2)] {
+    expect mistake_in(Sheets { ..good, inks: inks.replace(right, wrong) })?.row == numbers[at]
+  }
 }
 
 test "cells may be separated by tabs" {
