@@ -113,32 +113,73 @@ type Row { sheet: Sheet, number: Size, cells: Map<Text, Text> }
 
 // Returns the rows that have anything in these columns, each of which must then be filled in.
 fn rows(sheet: Sheet, text: Str, columns: [Str]) -> List<Row> {
+  var reader = Reader.new(sheet, text, separator_of(sheet, text, columns))
+  headings = reader.headings()
+  for column in columns {
+    count = headings.count(heading => heading == column)
+    if count == 0 { fail reader.mistake("there's no column headed \"{column}\"") }
+    if count > 1 {
+      fail reader.mistake("more than one column is headed \"{column}\"")
+    }
+  }
+
   var found = List<Row>()
-  {
-    var reader = csv.named_reader(text, csv.guess_separator(text))
-    reader.rename_columns(name => unicode.name_key(name))
-    if columns.first_where(column => not reader.names.has(column)) is some(missing) {
-      fail Mistake { sheet, row: 1, message: "there's no column headed \"{missing}\"" }
+  while reader.next() is some(cells) {
+    if cells.size != headings.size {
+      fail reader.mistake("{csv.ErrorKind.wrong_cell_count.message()}")
     }
 
-    while reader.next() {
-      var row = Row { sheet, number: reader.row_number, cells: Map() }
-      for column in columns {
-        row.cells[column] = unicode.trim(reader.get(column) else panic("the header was checked"))
-      }
-
-      if row.cells.all((_, cell) => cell.is_empty()) { continue }
-      if columns.first_where(column => row.cell(column).is_empty()) is some(blank) {
-        fail row.mistake("\"{blank}\" is blank")
-      }
-
-      found.push(row)
+    var row = Row { sheet, number: reader.row_number, cells: Map() }
+    for at, heading in headings {
+      if columns.has(heading) { row.cells[heading] = cells[at] }
     }
-  } catch csv.ParseError(problem) {
-    fail Mistake { sheet, row: problem.line, message: "{problem.kind.message()}" }
+
+    if row.cells.all((_, cell) => cell.is_empty()) { continue }
+    if columns.first_where(column => row.cell(column).is_empty()) is some(blank) {
+      fail row.mistake("\"{blank}\" is blank")
+    }
+
+    found.push(row)
   }
 
   found
+}
+
+// Returns the separator that shows the most of these columns. A guess alone can be misled by what's
+// in the other columns.
+fn separator_of(sheet: Sheet, text: Str, columns: [Str]) -> csv.Separator {
+  candidates: [csv.Separator; 4] = [csv.guess_separator(text), ',', ';', '\t']
+  candidates.max_by(separator => {
+    var reader = Reader.new(sheet, text, separator)
+    headings = reader.headings() catch _ { return 0 }
+    columns.count(column => headings.any(heading => heading == column))
+  }) else panic("there are candidates")
+}
+
+// Reads the rows that aren't blank, and numbers them as a spreadsheet does.
+type Reader { sheet: Sheet, source: csv.Reader, row_number: Size = 0 }
+
+fn Reader.new(sheet: Sheet, text: Str, separator: csv.Separator) -> Reader {
+  Reader { sheet, source: csv.reader_with_blank_lines(text.trim_prefix("\u{feff}"), separator) }
+}
+
+fn Reader.next(edit self) -> List<Text>? {
+  loop {
+    @row_number += 1
+    has_row = @source.next() catch problem { fail @mistake("{problem.kind.message()}") }
+    if not has_row { return none }
+    cells = @source.row.map(cell => Text(unicode.trim(cell)))
+    if cells.any(cell => not cell.is_empty()) { return cells }
+  }
+}
+
+fn Reader.headings(edit self) -> List<Text> {
+  names = @next() else return []
+  names.map(name => unicode.name_key(name))
+}
+
+fn Reader.mistake(self, message: Str) -> Mistake {
+  Mistake { sheet: @sheet, row: @row_number, message }
 }
 
 fn Row.cell(self, column: Str) -> Str { @cells.get(column) else panic("{column} wasn't read") }
