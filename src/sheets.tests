@@ -192,6 +192,12 @@ test "a bad number or color is refused" {
   expect complaint(:tubs, "T2,Sky,1,500").starts_with("tubs.csv 3: ")
 }
 
+test "between semicolons, 1.250 is refused, since it may mean 1250" {
+  recipes = "recipe;ink;parts\nSky;White;1.250\nSky;Blue;250\nSnow;White;1"
+  expect mistake_in(Sheets { ..good, recipes })?.row == 2
+  expect mistake_in(Sheets { ..good, inks: "ink;grams\nWhite;900\nBlue;5.000" })?.row == 3
+}
+
 test "no row can crash the reader" (sheet: Sheet, cells: List<Text>) {
   _ = complaint(sheet, cells.join(","))
 }
