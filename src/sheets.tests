@@ -198,6 +198,25 @@ test "between semicolons, 1.250 is refused, since it may mean 1250" {
   expect mistake_in(Sheets { ..good, inks: "ink;grams\nWhite;900\nBlue;5.000" })?.row == 3
 }
 
+type Whole = Int where 1 <= it <= 999_999
+
+test "a number with a mark between its thousands is never read as another" (number: Whole) {
+  (separator, mark) = each((";", "."), (";", ","), (";", " "), (";", "'"), (",", ","), ("\t", ","))
+  cell = number.with_commas().replace(",", mark)
+  weight = "{cell}{each("", " g", "G")}"
+  changed = each(
+    Sheets { ..good, inks: "ink|grams\nWhite|\"{weight}\"\nBlue|0".replace("|", separator) },
+    Sheets { ..good, tubs: "tub|recipe|grams\nT1|Sky|\"{weight}\"".replace("|", separator) },
+    Sheets {
+      ..good,
+      recipes: "recipe|ink|parts\nSky|White|\"{cell}\"\nSnow|White|1".replace("|", separator),
+    },
+  )
+
+  // It's refused, or else it's short enough to have no mark.
+  expect (mistake_in(changed) is none) == (number < 1000)
+}
+
 test "no row can crash the reader" (sheet: Sheet, cells: List<Text>) {
   _ = complaint(sheet, cells.join(","))
 }
