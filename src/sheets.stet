@@ -109,11 +109,12 @@ fn Names.look_up(self, row: Row, name: Str) -> Size {
   @find(name) else fail row.mistake("\"{name}\" isn't in {@sheet.file()}")
 }
 
-type Row { sheet: Sheet, number: Size, cells: Map<Text, Text> }
+type Row { sheet: Sheet, number: Size, separator: csv.Separator, cells: Map<Text, Text> }
 
 // Returns the rows that have anything in these columns, each of which must then be filled in.
 fn rows(sheet: Sheet, text: Str, columns: [Str]) -> List<Row> {
-  var reader = Reader.new(sheet, text, separator_of(sheet, text, columns))
+  separator = separator_of(sheet, text, columns)
+  var reader = Reader.new(sheet, text, separator)
   headings = reader.headings()
   for column in columns {
     count = headings.count(heading => heading == column)
@@ -129,7 +130,7 @@ fn rows(sheet: Sheet, text: Str, columns: [Str]) -> List<Row> {
       fail reader.mistake("{csv.ErrorKind.wrong_cell_count.message()}")
     }
 
-    var row = Row { sheet, number: reader.row_number, cells: Map() }
+    var row = Row { sheet, number: reader.row_number, separator, cells: Map() }
     for at, heading in headings {
       if columns.has(heading) { row.cells[heading] = cells[at] }
     }
@@ -184,14 +185,32 @@ fn Reader.mistake(self, message: Str) -> Mistake {
 
 fn Row.cell(self, column: Str) -> Str { @cells.get(column) else panic("{column} wasn't read") }
 
+// Spreadsheets use semicolons where the decimal mark is a comma, and there 1.250 means 1250.
+fn Row.number_in(self, column: Str) -> Str {
+  if @separator == ';' and may_be_thousands(@cell(column)) {
+    fail @misfit(column, "written with no point if it's thousands, or else with one more decimal")
+  }
+
+  @cell(column)
+}
+
+fn may_be_thousands(cell: Str) -> Bool {
+  number = cell.lower_ascii()
+  (before, some(after)) = number.trim_suffix("g").trim().cut('.') else return false
+  before.parse_digits(10) is some(1..=999)
+    and after.size == 3
+    and after.parse_digits(10) is not none
+}
+
 fn Row.weight(self) -> Grams {
-  grams.parse(@cell("grams")) else fail @misfit("grams", "a weight from 0 to 10000000, to 0.1 g")
+  grams.parse(@number_in("grams"))
+    else fail @misfit("grams", "a weight from 0 to 10000000, to 0.1 g")
 }
 
 type WrittenParts = Decimal(4)
 
 fn Row.parts(self) -> Parts {
-  if WrittenParts.read(@cell("parts")) is some(written)
+  if WrittenParts.read(@number_in("parts")) is some(written)
       and Parts.of(written.units) is some(parts)
       and parts > 0 {
     return parts

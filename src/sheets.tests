@@ -198,6 +198,14 @@ test "between semicolons, 1.250 is refused, since it may mean 1250" {
   expect mistake_in(Sheets { ..good, inks: "ink;grams\nWhite;900\nBlue;5.000" })?.row == 3
 }
 
+test "a point that can only be a decimal point is still read between semicolons" {
+  parts = each("12.5", "12.25", "0.125", "1.2500", "1250.125")
+  recipes = "recipe;ink;parts\nSky;White;{parts}\nSnow;White;1"
+  expect Sheets { ..good, recipes }.to_shop()
+    == Sheets { ..good, recipes: recipes.replace(";", ",") }.to_shop()
+  expect Sheets { ..good, inks: "ink;grams\nWhite;1.500 kg\nBlue;0.0" }.to_shop() == good.to_shop()
+}
+
 type Whole = Int where 1 <= it <= 999_999
 
 test "a number with a mark between its thousands is never read as another" (number: Whole) {
