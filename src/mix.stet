@@ -130,19 +130,19 @@ pub fn from_leftover(recipe: Formula, batch: Batch, leftover: Leftover, inks: [I
   top_up(recipe, batch, used, held, leftover.formula.total, inks)
 }
 
-spec fn takes_all(leftover: Leftover, recipe: Formula, batch: Batch) -> Bool {
+pub spec fn takes_all(leftover: Leftover, recipe: Formula, batch: Batch) -> Bool {
   can_go_in(leftover, leftover.weight.units, recipe, batch)
+}
+
+pub spec fn is_least_to_take_all(least: Batch, leftover: Leftover, recipe: Formula) -> Bool {
+  takes_all(leftover, recipe, least) and every batch: Batch {
+    if batch < least { not takes_all(leftover, recipe, batch) }
+  }
 }
 
 // Returns the smallest batch that uses all of the leftover, or none if there's no such batch.
 pub fn batch_to_use_up(recipe: Formula, leftover: Leftover) -> Batch? {
-  claim if result is some(least) { takes_all(leftover, recipe, least) }
-  claim if result is some(least) {
-    every batch: Batch {
-      if batch < least { not takes_all(leftover, recipe, batch) }
-    }
-  }
-
+  claim if result is some(least) { is_least_to_take_all(least, leftover, recipe) }
   claim if result is none and leftover.weight > 0 {
     every batch: Batch { not takes_all(leftover, recipe, batch) }
   }

@@ -129,6 +129,22 @@ pub fn Search.choose_way(edit self, chosen: Size) {
 
 // If the chosen way leaves some of its tub behind, returns the smallest batch that wouldn't.
 pub fn Search.batch_for_whole_tub(self) -> Batch? {
+  // It's for the opened recipe and the chosen way's tub, and it only ever grows the batch.
+  claim if @opened is none { result is none }
+  claim if @opened is some(open) {
+    open.ways.get(open.chosen) is some(way) and match way.tub {
+      none => result is none
+      some(at) => @shop.tubs.get(at) is some(tub)
+        and @shop.recipes.get(open.found.swatch.recipe) is some(recipe)
+        and match result {
+          some(batch) =>
+            batch > @job.batch and mix.is_least_to_take_all(batch, tub.leftover, recipe.formula)
+          none => way.plan.from_leftover == tub.leftover.weight
+            or every batch: Batch { not mix.takes_all(tub.leftover, recipe.formula, batch) }
+        }
+    }
+  }
+
   open = try @opened
   way = open.ways[open.chosen]
   leftover = @shop.tubs[try way.tub].leftover
@@ -136,7 +152,11 @@ pub fn Search.batch_for_whole_tub(self) -> Batch? {
   mix.batch_to_use_up(@recipe_of(open.found.swatch).formula, leftover)
 }
 
-pub fn Search.toggle_makeable_only(edit self) { @list_again(@job.batch, not @is_makeable_only) }
+pub fn Search.toggle_makeable_only(edit self) {
+  claim @is_makeable_only != old @is_makeable_only and identical(@job, old @job)
+
+  @list_again(@job.batch, not @is_makeable_only)
+}
 
 // The same recipe stays selected if it's still listed. Otherwise the closest one is.
 fn Search.list_again(edit self, batch: Batch, is_makeable_only: Bool) {
