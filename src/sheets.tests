@@ -198,6 +198,12 @@ test "between semicolons, 1.250 is refused, since it may mean 1250" {
   expect mistake_in(Sheets { ..good, inks: "ink;grams\nWhite;900\nBlue;5.000" })?.row == 3
 }
 
+test "between commas or tabs, 1.250 is read as 1.25" {
+  recipes = "recipe|ink|parts\nSky|White|1.250\nSnow|White|1".replace("|", each(",", "\t"))
+  expect Sheets { ..good, recipes }.to_shop().recipes[0].formula.total == 12_500
+  expect complaint(:inks, "Red,1.250").ends_with("to 0.1 g")
+}
+
 test "a point that can only be a decimal point is still read between semicolons" {
   parts = each("12.5", "12.25", "0.125", "1.2500", "1250.125")
   recipes = "recipe;ink;parts\nSky;White;{parts}\nSnow;White;1"
