@@ -204,6 +204,16 @@ test "README's job opens Harbor Teal, which keeps its own weights once it can't 
   expect rows.has("Black 16.5 g 1,100.0 g 2,600.0 g on the shelf")
 }
 
+test "a reading that rounds to zero has no minus sign, whether it's typed or a swatch's" {
+  (typed, shown) =
+    each(("50 -0.01 -0.04", "L 50.0 a 0.0 b 0.0"), ("50 -0.06 0", "L 50.0 a -0.1 b 0.0"))
+  expect rows_after(sample_folder, typed).any(row => row.ends_with(shown))
+  expect rows_after(sample_folder, "{typed}\r100\r{down}\r\r")[2].ends_with("{shown} wanted")
+
+  gray = Sheets { ..sample, swatches: "recipe,fabric,color\nSky,Black,{typed}" }
+  expect rows_after(gray, "teal\r100\r\r\r")[3].ends_with("{shown} measured on Black")
+}
+
 test "in a short window, the last weight can be scrolled to" {
   var state = App.new(sample.to_shop()), session = ui.Session.new((80, 15))
   session.send_keys(open_harbor)
