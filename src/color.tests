@@ -61,3 +61,29 @@ test "a name isn't a measurement" { expect parse_measured("teal") is none }
 test "a screen color is previewed as itself" (red: u8, green: u8, blue: u8) {
   expect from_srgb(colors.rgb(red, green, blue)).to_srgb() == [red, green, blue]
 }
+
+// A Decimal has just one zero, so the text that it gives back has no sign there.
+fn expect_nearest_tenths(shade: Lab) {
+  ["L", lightness, "a", a, "b", b] = shade.describe().words().list() else panic("it isn't L*a*b*")
+  for (text, reading) in [(lightness, shade.lightness), (a, shade.a), (b, shade.b)] {
+    shown = Tenths.read(text) else panic("{text} isn't in tenths")
+    expect text == shown.text()
+    expect (F64(shown) - reading).abs() < 0.050001
+  }
+}
+
+type Tenths = Decimal(1)
+
+test "each reading is shown as its nearest tenth, in the one way to write that" (shade: Lab) {
+  expect_nearest_tenths(shade)
+}
+
+test "so is each reading of a gray, however it's given" {
+  for thousandths in 0..200 {
+    small = "0.{thousandths.zero_pad(3)}"
+    expect_nearest_tenths(lab("{small} -{small} {small}"))
+    expect_nearest_tenths(lab("-0 {small} -{small}"))
+  }
+
+  for level in 0..256 { expect_nearest_tenths(lab(level.hex(2).repeat(3))) }
+}
