@@ -27,6 +27,6 @@ None.
 - Escape cancels a question, or quits if there hasn't been a search yet.
 - A tub holds its recipe as recipes.csv has it now. So a changed or one-off mix needs a recipe name of its own, though it needs no swatch.
 - ΔE is shown to one decimal, and that number is called a match below 1.0, close below 3.0, near below 10.0, and otherwise far. The list's order goes by the unrounded ΔE, and ties keep the order of swatches.csv.
-- In L\*a\*b\*, L is from 0 to 100, and a and b are from -128 to 127. Short hex such as #185 is refused, since it may be a Pantone number.
+- In L\*a\*b\*, L is from 0 to 100, and a and b are from -128 to 127. Each is shown to one decimal, with no sign on 0.0. Short hex such as #185 is refused, since it may be a Pantone number.
 - Names and headings match whatever their case. Other columns and blank rows are ignored, but any other row needs a cell for each heading. Cells may be separated by commas, semicolons or tabs.
 - The program exits with 1 and shows nothing if a file is missing, a cell is blank or invalid, a name is unknown, anything is given twice, or there are no swatches at all.

@@ -43,7 +43,13 @@ fn parse_name(text: Str) -> Lab? {
 }
 
 pub fn Lab.describe(self) -> Text {
-  "L {@lightness.to_fixed(1)} a {@a.to_fixed(1)} b {@b.to_fixed(1)}"
+  "L {reading_text(@lightness)} a {reading_text(@a)} b {reading_text(@b)}"
+}
+
+// `round_to` would drop the sign too, but would move some ties, such as 48.15, by a tenth.
+fn reading_text(reading: F64) -> Text {
+  text = reading.to_fixed(1)
+  if text == "-0.0" { "0.0" } else { text }
 }
 
 // Each row of these gives one coordinate. XYZ is relative to the D50 white, which is (1, 1, 1).
