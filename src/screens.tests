@@ -137,9 +137,9 @@ fn verdict(way: PlainWay) -> Text {
 
 // Returns the ΔE of a swatch, and the word for it.
 fn Model.closeness(self, swatch: PlainSwatch) -> (Text, Text) {
-  apart = F64(distance(@wanted, swatch.hex).units) / 10_000.0
-  word = ["match", "close", "near", "far"][[1.0, 3.0, 10.0].count(limit => apart >= limit)]
-  (apart.to_fixed(1), word)
+  shown = (F64(distance(@wanted, swatch.hex).units) / 10_000.0).to_fixed(1)
+  whole = shown.cut('.').0.to_int() else panic("{shown} isn't a number")
+  (shown, ["match", "close", "near", "far"][[1, 3, 10].count(limit => whole >= limit)])
 }
 
 fn Model.list_rows(self) -> List<Text> {

@@ -204,6 +204,22 @@ test "README's job opens Harbor Teal, which keeps its own weights once it can't 
   expect rows.has("Black 16.5 g 1,100.0 g 2,600.0 g on the shelf")
 }
 
+test "the closeness word goes by the ΔE that's shown, in the list and in an opened recipe" {
+  (typed, shown, word) = each(
+    ("50 -28 -10", "3.0", "near"),
+    ("49.9 -28 -10", "2.9", "close"),
+    ("48 -28 -10", "1.0", "close"),
+    ("47.9 -28 -10", "0.9", "match"),
+    ("57.1 -28 -10", "10.0", "far"),
+  )
+  keys = "{typed}\r100\r{down}\r"
+  listed = rows_after(sample_folder, keys)[3..]
+  at = listed.find_where(row => row.contains("Harbor Teal")) else panic("it isn't listed")
+  expect listed[at].contains(" {shown} {word} Harbor Teal ")
+  expect rows_after(sample_folder, "{keys}{down.repeat(at)}\r")[1]
+    .starts_with("Harbor Teal: ΔE {shown}, {word}")
+}
+
 test "a reading that rounds to zero has no minus sign, whether it's typed or a swatch's" {
   (typed, shown) =
     each(("50 -0.01 -0.04", "L 50.0 a 0.0 b 0.0"), ("50 -0.06 0", "L 50.0 a -0.1 b 0.0"))

@@ -22,10 +22,12 @@ pub fn difference_text(difference: Difference) -> Text {
   (F64(difference.units) / 10_000.0).to_fixed(1)
 }
 
+// The word goes by the number that's shown beside it, so that the two can't be rounded differently.
 pub fn closeness(difference: Difference) -> Str {
-  if difference < 1 { return "match" }
-  if difference < 3 { return "close" }
-  if difference < 10 { "near" } else { "far" }
+  shown = Difference.read(difference_text(difference)) else panic("a ΔE is shown as a number")
+  if shown < 1 { return "match" }
+  if shown < 3 { return "close" }
+  if shown < 10 { "near" } else { "far" }
 }
 
 // Names the first ink that's in the way, and counts the rest. There has to be one.

@@ -1,12 +1,30 @@
 test closeness {
   0      => "match"
-  0.9999 => "match"
+  0.9499 => "match"
+  0.9501 => "close"
+  0.9999 => "close"
   1      => "close"
-  2.9999 => "close"
+  2.9499 => "close"
+  2.9501 => "near"
+  2.9999 => "near"
   3      => "near"
-  9.9999 => "near"
+  9.9499 => "near"
+  9.9501 => "far"
+  9.9999 => "far"
   10     => "far"
   150    => "far"
+}
+
+test "the word changes just where the number that's shown reaches a limit" {
+  var changes = List<Text>()
+  for units in 0..110_000 {
+    (before, after) = (Difference.units(units), Difference.units(units + 1))
+    if closeness(before) != closeness(after) {
+      changes.push("{difference_text(before)} to {difference_text(after)} {closeness(after)}")
+    }
+  }
+
+  expect changes == ["0.9 to 1.0 close", "2.9 to 3.0 near", "9.9 to 10.0 far"]
 }
 
 test difference_text {
