@@ -104,7 +104,14 @@ fn PlainShop.fits(self, recipe: Int, batch: Int, start: Int, used: Int) -> Bool 
 }
 
 pub data PlainLine { ink: Int, weight: Int, is_in_tub: Bool }
-pub data PlainWay { tub: Int?, used: Int, lines: List<PlainLine>, problems: List<Text> }
+
+pub data PlainWay {
+  tub: Int?,
+  used: Int,
+  lines: List<PlainLine>,
+  problems: List<Text>,
+  missing: Int,
+}
 
 fn PlainShop.way(self, recipe: Int, batch: Int, tub: Int?, used: Int) -> PlainWay {
   start = if tub is some(at) { @tubs[at].recipe } else { recipe }
@@ -116,19 +123,23 @@ fn PlainShop.way(self, recipe: Int, batch: Int, tub: Int?, used: Int) -> PlainWa
     .filter(at => lacks[at] % scale > 0)
     .sorted_by(at => (lacks[at] / scale == @stocks[@recipes[recipe][at].0], -(lacks[at] % scale)))
 
-  var lines = List<PlainLine>(), problems = List<Text>()
+  var lines = List<PlainLine>(), problems = List<Text>(), missing = 0
   for at, (ink, _) in @recipes[recipe] {
     weight = lacks[at] / scale + if rounded_up[..spare].has(at) { 1 } else { 0 }
     is_in_tub = used > 0 and @parts(start, ink) > 0
     lines.push(PlainLine { ink, weight, is_in_tub })
     if weight > @stocks[ink] {
       problems.push("{written(weight - @stocks[ink])} short of Ink{ink}")
+      missing += weight - @stocks[ink]
     }
 
-    if weight == 0 and not is_in_tub { problems.push("too little Ink{ink} to weigh") }
+    if weight == 0 and not is_in_tub {
+      problems.push("too little Ink{ink} to weigh")
+      missing += 1
+    }
   }
 
-  PlainWay { tub, used, lines, problems }
+  PlainWay { tub, used, lines, problems, missing }
 }
 
 pub fn PlainShop.fresh_way(self, recipe: Int, batch: Int) -> PlainWay {
@@ -143,7 +154,7 @@ pub fn PlainShop.ways(self, recipe: Int, batch: Int) -> List<PlainWay> {
     if used > 0 { found.push(@way(recipe, batch, at, used)) }
   }
 
-  found.sorted_by(way => (min(way.problems.size, 1), -way.used))
+  found.sorted_by(way => (way.missing, -way.used))
 }
 
 // Returns the smallest batch that takes all of a tub. Some of it has to fit in the recipe.

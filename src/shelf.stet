@@ -78,8 +78,19 @@ pub type Way {
 }
   claim if @tub is none { @plan.from_leftover == 0 }
 
-// Returns the fresh mix, and one for each tub that can be turned into the recipe. Those that can be
-// made come first, and then those that use the most leftover.
+// Returns what a way lacks over all of its inks, in tenths of a gram.
+pub fn Way.lack(self) -> Int {
+  @obstacles.sum(((_, why)) => match why {
+    :short_by(weight) => weight.units
+    :too_little => 1
+  })
+}
+
+// The way that lacks the least comes first, then the one that uses the most leftover, and then the
+// earlier tub. Only the fresh mix uses no leftover, so no two ways tie.
+fn Way.rank(self) -> (Int, Int, Int) { (@lack(), -@plan.from_leftover.units, @tub else 0) }
+
+// Returns the fresh mix, and one for each tub that can be turned into the recipe, in order of rank.
 pub fn ways(stocked: Shop, recipe: Formula, batch: Batch) -> List<Way> {
   claim every way in result { is_sound(way, stocked, recipe, batch) }
   claim every way in result { way.obstacles == obstacles(way.plan, stocked.inks) }
@@ -112,7 +123,7 @@ pub fn ways(stocked: Shop, recipe: Formula, batch: Batch) -> List<Way> {
     found.push(Way { tub: at, plan, obstacles: obstacles(plan, stocked.inks) })
   }
 
-  found.sorted_by(way => (not way.obstacles.is_empty(), -way.plan.from_leftover.units))
+  found.sorted_by(way => way.rank())
 }
 
 // Whether a way is for this batch, starts from as much as fits of the tub that it names, and has no

@@ -49,6 +49,30 @@ test "ways that can be made come first, and then those that use more leftover" {
   expect ways(stocked, formula_of([3, 1]), 100).map(way => way.tub) == [3, 1, 0, none]
 }
 
+fn order_of(stocked: Shop, parts: [Int]) -> List<Size?> {
+  ways(stocked, formula_of(parts), 100).map(way => way.tub)
+}
+
+test "a way's shortages are added up, so two small ones can lack more than one larger one" {
+  // Tub 0 is used more, and leaves two inks 20 g short. Tub 1 leaves one ink 25 g short.
+  stocked = shop_with([0, 0, 100], [([1, 1, 8], 50), ([1], 25)])
+  expect order_of(stocked, [1, 1, 2]) == [1, 0, none]
+}
+
+test "an ink that's too little to weigh lacks as much as one that's 0.1 g short" {
+  // Tub 0 has none of the last ink, which rounds to nothing. Tub 1 has some, but leaves the first
+  // ink 0.1 g short. So they tie, and the one that's used more comes first.
+  for (weight, first) in [(Grams(20), 0), (Grams(5), 1)] {
+    stocked = shop_with([49.9, 50, 5], [([1], weight), ([0, 1000, 1], 10)])
+    expect order_of(stocked, [5000, 4999, 1])[0] == first
+  }
+}
+
+test "ways that lack the same go by the leftover that they use, and then by the order of the tubs" {
+  stocked = shop_with([1000, 0], [([1], 10), ([1], 30), ([1], 10), ([1], 30)])
+  expect order_of(stocked, [1, 1]) == [1, 3, 0, 2, none]
+}
+
 type Few = Int where 1 <= it <= 9
 type Little = Grams where it <= 60
 

@@ -1,6 +1,7 @@
 // A Session runs the view with no terminal.
 import ./helpers { colored_rows, sample }
 import ./mix
+import ./shelf
 import ./sheets { Sheets }
 
 const down = "\x1b[B"
@@ -202,6 +203,51 @@ test "README's job opens Harbor Teal, which keeps its own weights once it can't 
   expect rows.has("Process Blue 341.0 g 847.0 g 2,200.0 g on the shelf")
   expect rows.has("Green 236.5 g 1,083.5 g [red] only 120.0 g on the shelf")
   expect rows.has("Black 16.5 g 1,100.0 g 2,600.0 g on the shelf")
+}
+
+// Returns the rows of Harbor Teal's ways, and those of the sheet that it opens at.
+fn harbor_teal_in(amount: Str) -> (List<Text>, List<Text>) {
+  rows = rows_at((120, 40), sample_folder, "teal\r{amount}\r{down}\r\r")
+  ways = rows.find("Start from Uses Can it be made?") else panic("there are no ways")
+  sheet = rows.find("Ingredient Add Scale reads") else panic("there's no sheet")
+  (copy rows[ways + 1..sheet - 1], copy rows[sheet + 1..rows.size - 1])
+}
+
+test "a recipe that can't be made opens at the way that lacks the least" {
+  (ways, sheet) = harbor_teal_in("1100")
+  expect ways == [
+    "A3 (Lagoon) 265.5 g [red] No: 5.0 g short of Green",
+    "A1 (Seafoam) 310.0 g [red] No: 91.7 g short of Green",
+    "A2 (Sky) 674.6 g [red] No: 116.5 g short of Green",
+    "B2 (Fog) 95.0 g [red] No: 116.5 g short of Green",
+    "Base inks alone [red] No: 116.5 g short of Green",
+  ]
+  expect sheet == [
+    "A3 (Lagoon) 265.5 g 265.5 g the whole tub",
+    "Mixing White 399.8 g 665.3 g 9,200.0 g on the shelf",
+    "Process Blue 293.2 g 958.5 g 2,200.0 g on the shelf",
+    "Green 125.0 g 1,083.5 g [red] only 120.0 g on the shelf",
+    "Black 16.5 g 1,100.0 g 2,600.0 g on the shelf",
+  ]
+}
+
+test "a way that's short of several inks goes by their total" {
+  expect harbor_teal_in("10 kg").0.map(row => Text(row.cut(' ').0))
+    == ["A2", "A3", "A1", "B2", "Base"]
+
+  stocked = sample_folder.to_shop()
+  expect shelf.ways(stocked, stocked.recipes[0].formula, 10_000).map(way => way.lack())
+    == [27_250, 27_707, 28_928, 29_300, 29_300]
+}
+
+test "a way that can be made leads, and the rest go by what they lack" {
+  expect harbor_teal_in("750").0 == [
+    "A3 (Lagoon) 265.5 g [green] Yes",
+    "A1 (Seafoam) 310.0 g [red] No: 16.5 g short of Green",
+    "B2 (Fog) 95.0 g [red] No: 41.2 g short of Green",
+    "A2 (Sky) 460.0 g [red] No: 41.3 g short of Green",
+    "Base inks alone [red] No: 41.3 g short of Green",
+  ]
 }
 
 test "the closeness word goes by the ΔE that's shown, in the list and in an opened recipe" {
