@@ -142,12 +142,8 @@ fn PlainShop.way(self, recipe: Int, batch: Int, tub: Int?, used: Int) -> PlainWa
   PlainWay { tub, used, lines, problems, missing }
 }
 
-pub fn PlainShop.fresh_way(self, recipe: Int, batch: Int) -> PlainWay {
-  @way(recipe, batch, tub: none, used: 0)
-}
-
 pub fn PlainShop.ways(self, recipe: Int, batch: Int) -> List<PlainWay> {
-  var found: List<PlainWay> = [@fresh_way(recipe, batch)]
+  var found: List<PlainWay> = [@way(recipe, batch, tub: none, used: 0)]
   for at, tub in @tubs {
     var used = tub.weight
     while not @fits(recipe, batch, tub.recipe, used) { used -= 1 }

@@ -156,8 +156,10 @@ fn Model.list_rows(self) -> List<Text> {
     ways = @stocked.ways(swatch.recipe, @batch)
     supply = if ways.any(way => way.tub is not none and way.problems.is_empty()) {
       "[green] Yes, from a leftover"
+    } else if ways[0].tub is some(at) {
+      "{verdict(ways[0])} (using Tub{at})"
     } else {
-      verdict(@stocked.fresh_way(swatch.recipe, @batch))
+      verdict(ways[0])
     }
 
     rows.push("[{swatch.hex}] {apart} {word} Mix{swatch.recipe} {supply}")

@@ -12,7 +12,8 @@ fn Search.names(self) -> List<Text> {
 test "each result says whether it can be made" {
   search = teal_on("Black", 500)
   expect search.names() == ["Lagoon", "Harbor", "Sky", "Rose"]
-  expect search.listings.value[0].supply == :blocked([(2, :short_by(116.7))])
+  expect search.listings.value[0].supply is :blocked(way)
+    and way.obstacles == [(2, :short_by(116.7))]
   expect search.listings.value[1].supply == :with_leftover
 }
 

@@ -44,32 +44,6 @@ pub fn obstacles(plan: Mix, inks: [Ink]) -> List<(InkId, Obstacle)> {
   found
 }
 
-// Whether a recipe can be made. If it can't, this has what's in the way of mixing it fresh.
-pub type Supply = with_leftover | fresh | blocked(List<(InkId, Obstacle)>)
-
-pub fn supply(stocked: Shop, recipe: Formula, batch: Batch) -> Supply {
-  claim (result is :with_leftover) == any tub in stocked.tubs {
-    mix.from_leftover(recipe, batch, tub.leftover, stocked.inks) is some(plan)
-      and can_be_made(plan, stocked.inks)
-  }
-
-  claim if result is :fresh {
-    can_be_made(mix.fresh(recipe, batch, stocked.inks), stocked.inks)
-  }
-
-  claim if result is :blocked(why) {
-    not why.is_empty() and why == obstacles(mix.fresh(recipe, batch, stocked.inks), stocked.inks)
-  }
-
-  for tub in stocked.tubs {
-    plan = mix.from_leftover(recipe, batch, tub.leftover, stocked.inks) else continue
-    if obstacles(plan, stocked.inks).is_empty() { return :with_leftover }
-  }
-
-  in_the_way = obstacles(mix.fresh(recipe, batch, stocked.inks), stocked.inks)
-  if in_the_way.is_empty() { :fresh } else { :blocked(in_the_way) }
-}
-
 // One way to make a recipe. `tub` is a position in the shop's tubs, or none for a fresh mix.
 pub type Way {
   pub readonly tub: Size?,
@@ -77,6 +51,17 @@ pub type Way {
   pub readonly obstacles: List<(InkId, Obstacle)>,
 }
   claim if @tub is none { @plan.from_leftover == 0 }
+
+fn fresh_way(stocked: Shop, recipe: Formula, batch: Batch) -> Way {
+  plan = mix.fresh(recipe, batch, stocked.inks)
+  Way { tub: none, plan, obstacles: obstacles(plan, stocked.inks) }
+}
+
+// Returns none if the tub can't be turned into the recipe.
+fn way_from_tub(stocked: Shop, at: Size, recipe: Formula, batch: Batch) -> Way? {
+  plan = try mix.from_leftover(recipe, batch, stocked.tubs[at].leftover, stocked.inks)
+  Way { tub: at, plan, obstacles: obstacles(plan, stocked.inks) }
+}
 
 // Returns what a way lacks over all of its inks, in tenths of a gram.
 pub fn Way.lack(self) -> Int {
@@ -114,13 +99,11 @@ pub fn ways(stocked: Shop, recipe: Formula, batch: Batch) -> List<Way> {
     if way.obstacles.is_empty() { result[0].obstacles.is_empty() }
   }
 
-  plain = mix.fresh(recipe, batch, stocked.inks)
-  var found: List<Way> = [Way { tub: none, plan: plain, obstacles: obstacles(plain, stocked.inks) }]
-  for at, tub in stocked.tubs {
+  var found: List<Way> = [fresh_way(stocked, recipe, batch)]
+  for at in 0..stocked.tubs.size {
     invariant every way in found { is_sound(way, stocked, recipe, batch) }
 
-    plan = mix.from_leftover(recipe, batch, tub.leftover, stocked.inks) else continue
-    found.push(Way { tub: at, plan, obstacles: obstacles(plan, stocked.inks) })
+    if way_from_tub(stocked, at, recipe, batch) is some(way) { found.push(way) }
   }
 
   found.sorted_by(way => way.rank())
@@ -142,4 +125,32 @@ pub spec fn is_sound(way: Way, stocked: Shop, recipe: Formula, batch: Batch) -> 
   way.plan.batch == batch
     and is_from_its_tub
     and way.obstacles.is_empty() == can_be_made(way.plan, stocked.inks)
+}
+
+// Whether a recipe can be made. If it can't, this has the first of its ways.
+pub type Supply = with_leftover | fresh | blocked(Way)
+
+// This runs for every recipe in the list, so it stops at a tub that will do, and sorts nothing.
+pub fn supply(stocked: Shop, recipe: Formula, batch: Batch) -> Supply {
+  claim (result is :with_leftover) == any tub in stocked.tubs {
+    mix.from_leftover(recipe, batch, tub.leftover, stocked.inks) is some(plan)
+      and can_be_made(plan, stocked.inks)
+  }
+
+  claim if result is :fresh {
+    can_be_made(mix.fresh(recipe, batch, stocked.inks), stocked.inks)
+  }
+
+  claim if result is :blocked(way) {
+    not way.obstacles.is_empty() and way == ways(stocked, recipe, batch)[0]
+  }
+
+  var best = fresh_way(stocked, recipe, batch)
+  for at in 0..stocked.tubs.size {
+    way = way_from_tub(stocked, at, recipe, batch) else continue
+    if way.obstacles.is_empty() { return :with_leftover }
+    if way.rank() < best.rank() { best = way }
+  }
+
+  if best.obstacles.is_empty() { :fresh } else { :blocked(best) }
 }

@@ -12,10 +12,16 @@ fn shop_with(stocks: [Grams], tubs: [(List<Int>, Grams)]) -> Shop {
   Shop.new(stocks.map(stock => Ink { name: "ink", stock }), recipes, swatches: [], tubs: filled)
 }
 
+// Returns the tub and the obstacles that the list gives for 100 g, or none if that can be made.
+fn reason(stocked: Shop, recipe: Formula) -> (Size?, List<(InkId, Obstacle)>)? {
+  :blocked(way) = supply(stocked, recipe, 100) else return none
+  (way.tub, way.obstacles)
+}
+
 test "exactly enough ink is enough, and 0.1 g less isn't" {
   recipe = formula_of([3, 1])
   expect supply(shop_with([75, 25], []), recipe, 100) == :fresh
-  expect supply(shop_with([75, 24.9], []), recipe, 100) == :blocked([(1, :short_by(0.1))])
+  expect reason(shop_with([75, 24.9], []), recipe) == (none, [(1, :short_by(0.1))])
 }
 
 test "a leftover can make up for an ink that has run out" {
@@ -34,12 +40,12 @@ test "rounding doesn't ask for an ink that has run out, when a tub has plenty of
 
 test "a leftover doesn't count if what it needs added isn't there" {
   stocked = shop_with([75, 0], [([1, 1], 40)])
-  expect supply(stocked, formula_of([3, 1]), 100) == :blocked([(1, :short_by(25))])
+  expect reason(stocked, formula_of([3, 1])) == (0, [(1, :short_by(5))])
 }
 
 test "a batch can't be made if one of its inks would be too little to weigh" {
   recipe = formula_of([9999, 1])
-  expect supply(shop_with([5000, 5], []), recipe, 100) == :blocked([(1, :too_little)])
+  expect reason(shop_with([5000, 5], []), recipe) == (none, [(1, :too_little)])
   expect supply(shop_with([5000, 5], []), recipe, 1000) == :fresh
   expect supply(shop_with([0, 0], [([9999, 1], 100)]), recipe, 100) == :with_leftover
 }
@@ -71,6 +77,7 @@ test "an ink that's too little to weigh lacks as much as one that's 0.1 g short"
 test "ways that lack the same go by the leftover that they use, and then by the order of the tubs" {
   stocked = shop_with([1000, 0], [([1], 10), ([1], 30), ([1], 10), ([1], 30)])
   expect order_of(stocked, [1, 1]) == [1, 3, 0, 2, none]
+  expect reason(stocked, formula_of([1, 1])) == (1, [(1, :short_by(50))])
 }
 
 type Few = Int where 1 <= it <= 9
@@ -83,6 +90,6 @@ test "the list and the opened recipe agree" (stocks: [Little; 2], tubs: List<([F
   match supply(stocked, recipe, 60) {
     :with_leftover => expect best.obstacles.is_empty() and best.tub is not none
     :fresh => expect best.obstacles.is_empty() and best.tub is none
-    :blocked(_) => expect not best.obstacles.is_empty()
+    :blocked(way) => expect not best.obstacles.is_empty() and way == best
   }
 }

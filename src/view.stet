@@ -6,6 +6,8 @@ import ./color
 import ./grams
 import ./recipe_view
 import ./search { Job, Listing, Search }
+import ./shelf { Way }
+import ./shop { Shop }
 import ./widgets { bad, bold, dim, good }
 
 // This runs again after every key, so the state is changed only inside a handler.
@@ -96,9 +98,14 @@ fn result_cell(current: Search, listing: Listing, column: Size) {
     else => match listing.supply {
       :with_leftover => ui.label("Yes, from a leftover", style: good)
       :fresh => ui.label("Yes", style: good)
-      :blocked(why) => ui.text("No: {widgets.obstacles_text(why, current.shop.inks)}", style: bad)
+      :blocked(way) => ui.text("No: {reason(current.shop.value, way)}", style: bad)
     }
   }
+}
+
+fn reason(stocked: Shop, way: Way) -> Text {
+  why = widgets.obstacles_text(way.obstacles, stocked.inks)
+  if way.tub is some(at) { "{why} (using {stocked.tubs[at].name})" } else { why }
 }
 
 fn color_dialog(edit state: App) {

@@ -1,7 +1,6 @@
 // A Session runs the view with no terminal.
 import ./helpers { colored_rows, sample }
 import ./mix
-import ./shelf
 import ./sheets { Sheets }
 
 const down = "\x1b[B"
@@ -203,6 +202,18 @@ test "README's job opens Harbor Teal, which keeps its own weights once it can't 
   expect rows.has("Process Blue 341.0 g 847.0 g 2,200.0 g on the shelf")
   expect rows.has("Green 236.5 g 1,083.5 g [red] only 120.0 g on the shelf")
   expect rows.has("Black 16.5 g 1,100.0 g 2,600.0 g on the shelf")
+}
+
+test "the list gives the smallest shortage, and the tub that it's from" {
+  (amount, ending) = each(
+    ("1100", "Harbor Teal [red] No: 5.0 g short of Green (using A3)"),
+    ("1100", "Lagoon [red] No: 230.5 g short of Green (using A3)"),
+    ("1100", "Deep Sea [red] No: 265.0 g short of Green"),
+    ("10 kg", "Harbor Teal [red] No: 695.0 g short of Process Blue, +1 more (using A2)"),
+    ("750", "Harbor Teal [green] Yes, from a leftover"),
+  )
+  expect rows_at((120, 40), sample_folder, "teal\r{amount}\r{down}\r")
+    .any(row => row.ends_with(ending))
 }
 
 // Returns the rows of Harbor Teal's ways, and those of the sheet that it opens at.
