@@ -116,6 +116,11 @@ pub fn Search.open_selected(edit self) {
     @opened is some(open) and identical(open.found, listing.found)
   }
 
+  // A recipe that can't be made opens at the way that the list gave as its reason.
+  claim if (old @listings).value.get(old @selected)?.supply is some(:blocked(way)) {
+    @opened is some(open) and open.ways.get(open.chosen) == way
+  }
+
   listing = @listings.value.get(@selected) else return
   ways = shelf.ways(@shop.value, @recipe_of(listing.found.swatch).formula, @job.batch)
   @opened = Opened { found: listing.found, ways, chosen: 0 }

@@ -29,6 +29,23 @@ spec fn explains(why: Obstacle, addition: Addition, inks: [Ink]) -> Bool {
   }
 }
 
+// What a mix lacks, in tenths of a gram: all that it's short of, and one for each ink that has been
+// rounded away.
+pub spec fn lack_of(additions: [Addition], inks: [Ink]) -> Int {
+  additions.sum(addition => {
+    stock = inks.get(addition.ink)?.stock.units else 0
+    is_lost = addition.weight == 0 and not addition.is_in_leftover
+    max(addition.weight.units - stock, 0) + if is_lost { 1 } else { 0 }
+  })
+}
+
+fn Obstacle.tenths(self) -> Size {
+  match self {
+    :short_by(weight) => weight.units
+    :too_little => 1
+  }
+}
+
 // Returns each ink that's in the way of a mix, and why.
 pub fn obstacles(plan: Mix, inks: [Ink]) -> List<(InkId, Obstacle)> {
   claim result.is_empty() == can_be_made(plan, inks)
@@ -36,8 +53,14 @@ pub fn obstacles(plan: Mix, inks: [Ink]) -> List<(InkId, Obstacle)> {
     any addition in plan.additions { addition.ink == ink and explains(why, addition, inks) }
   }
 
+  claim result.sum(((_, why)) => why.tenths()) == lack_of(plan.additions, inks)
+  claim result.is_empty() == (lack_of(plan.additions, inks) == 0)
+
   var found = List<(InkId, Obstacle)>()
-  for addition in plan.additions {
+  for at, addition in plan.additions {
+    invariant found.sum(((_, why)) => why.tenths()) == lack_of(plan.additions[..at], inks)
+    invariant found.is_empty() == (lack_of(plan.additions[..at], inks) == 0)
+
     if obstacle(addition, inks[addition.ink].stock) is some(why) { found.push((addition.ink, why)) }
   }
 
@@ -49,36 +72,29 @@ pub type Way {
   pub readonly tub: Size?,
   pub readonly plan: Mix,
   pub readonly obstacles: List<(InkId, Obstacle)>,
+  pub readonly lack: Int,  // over all of its inks, in tenths of a gram
 }
   claim if @tub is none { @plan.from_leftover == 0 }
+  claim @lack >= 0 and (@lack == 0) == @obstacles.is_empty()
 
-fn fresh_way(stocked: Shop, recipe: Formula, batch: Batch) -> Way {
-  plan = mix.fresh(recipe, batch, stocked.inks)
-  Way { tub: none, plan, obstacles: obstacles(plan, stocked.inks) }
-}
+fn Way.new(tub: Size?, take plan: Mix, inks: [Ink]) -> Way {
+  proved require tub is not none or plan.from_leftover == 0
+  claim result.tub == tub and result.plan == plan and result.obstacles == obstacles(plan, inks)
+  claim result.lack == lack_of(plan.additions, inks)
 
-// Returns none if the tub can't be turned into the recipe.
-fn way_from_tub(stocked: Shop, at: Size, recipe: Formula, batch: Batch) -> Way? {
-  plan = try mix.from_leftover(recipe, batch, stocked.tubs[at].leftover, stocked.inks)
-  Way { tub: at, plan, obstacles: obstacles(plan, stocked.inks) }
-}
-
-// Returns what a way lacks over all of its inks, in tenths of a gram.
-pub fn Way.lack(self) -> Int {
-  @obstacles.sum(((_, why)) => match why {
-    :short_by(weight) => weight.units
-    :too_little => 1
-  })
+  in_the_way = obstacles(plan, inks)
+  Way { tub, plan, lack: in_the_way.sum(((_, why)) => why.tenths()), obstacles: in_the_way }
 }
 
 // The way that lacks the least comes first, then the one that uses the most leftover, and then the
 // earlier tub. Only the fresh mix uses no leftover, so no two ways tie.
-fn Way.rank(self) -> (Int, Int, Int) { (@lack(), -@plan.from_leftover.units, @tub else 0) }
+fn Way.rank(self) -> (Int, Int, Int) { (@lack, -@plan.from_leftover.units, @tub else 0) }
 
 // Returns the fresh mix, and one for each tub that can be turned into the recipe, in order of rank.
 pub fn ways(stocked: Shop, recipe: Formula, batch: Batch) -> List<Way> {
   claim every way in result { is_sound(way, stocked, recipe, batch) }
   claim every way in result { way.obstacles == obstacles(way.plan, stocked.inks) }
+  claim every way in result { is_a_way(way, stocked, recipe, batch) }
 
   // A way is never short of ink just because of how it was rounded.
   claim every way in result {
@@ -94,19 +110,64 @@ pub fn ways(stocked: Shop, recipe: Formula, batch: Batch) -> List<Way> {
     }
   }
 
+  // They're in order, and no way lacks less than the first.
+  claim every i in 1..result.size { may_precede(result[i - 1], result[i]) }
+  claim every way in result { may_precede(result[0], way) }
+  claim is_best_of(stocked.tubs.size, result[0], stocked, recipe, batch)
+
   // If any of them can be made then the first can, which is the one that a recipe opens at.
   claim every way in result {
     if way.obstacles.is_empty() { result[0].obstacles.is_empty() }
   }
 
-  var found: List<Way> = [fresh_way(stocked, recipe, batch)]
-  for at in 0..stocked.tubs.size {
+  var found: List<Way> = [Way.new(none, mix.fresh(recipe, batch, stocked.inks), stocked.inks)]
+  for at, tub in stocked.tubs {
     invariant every way in found { is_sound(way, stocked, recipe, batch) }
 
-    if way_from_tub(stocked, at, recipe, batch) is some(way) { found.push(way) }
+    plan = mix.from_leftover(recipe, batch, tub.leftover, stocked.inks) else continue
+    found.push(Way.new(at, plan, stocked.inks))
   }
 
   found.sorted_by(way => way.rank())
+}
+
+// Whether one way lacks less than another, or as much while it uses more leftover, or as much of
+// both while its tub is no later.
+pub spec fn may_precede(one: Way, other: Way) -> Bool {
+  if one.lack != other.lack { return one.lack < other.lack }
+  if one.plan.from_leftover != other.plan.from_leftover {
+    return one.plan.from_leftover > other.plan.from_leftover
+  }
+
+  (one.tub else 0) <= (other.tub else 0)
+}
+
+// Whether a way is the one that its tub gives, or the fresh one, with its own obstacles and lack.
+pub spec fn is_a_way(way: Way, stocked: Shop, recipe: Formula, batch: Batch) -> Bool {
+  has_its_plan = match way.tub {
+    none => way.plan == mix.fresh(recipe, batch, stocked.inks)
+    some(at) => stocked.tubs.get(at) is some(tub)
+      and way.plan == mix.from_leftover(recipe, batch, tub.leftover, stocked.inks)
+  }
+
+  has_its_plan
+    and way.obstacles == obstacles(way.plan, stocked.inks)
+    and way.lack == lack_of(way.plan.additions, stocked.inks)
+}
+
+// Whether a way comes first among the fresh mix and those from the first `count` tubs.
+pub spec fn is_best_of(
+  count: Int,
+  best: Way,
+  stocked: Shop,
+  recipe: Formula,
+  batch: Batch,
+) -> Bool {
+  is_a_way(best, stocked, recipe, batch) and every way: Way {
+    if is_a_way(way, stocked, recipe, batch) and (way.tub else -1) < count {
+      may_precede(best, way)
+    }
+  }
 }
 
 // Whether a way is for this batch, starts from as much as fits of the tub that it names, and has no
@@ -142,12 +203,21 @@ pub fn supply(stocked: Shop, recipe: Formula, batch: Batch) -> Supply {
   }
 
   claim if result is :blocked(way) {
-    not way.obstacles.is_empty() and way == ways(stocked, recipe, batch)[0]
+    not way.obstacles.is_empty()
+      and not can_be_made(mix.fresh(recipe, batch, stocked.inks), stocked.inks)
   }
 
-  var best = fresh_way(stocked, recipe, batch)
-  for at in 0..stocked.tubs.size {
-    way = way_from_tub(stocked, at, recipe, batch) else continue
+  claim if ways(stocked, recipe, batch) returns listed {
+    if result is :blocked(way) { way == listed[0] }
+  }
+
+  var best = Way.new(none, mix.fresh(recipe, batch, stocked.inks), stocked.inks)
+  for at, tub in stocked.tubs {
+    invariant best.tub is none or not best.obstacles.is_empty()
+    invariant is_best_of(at, best, stocked, recipe, batch)
+
+    plan = mix.from_leftover(recipe, batch, tub.leftover, stocked.inks) else continue
+    way = Way.new(at, plan, stocked.inks)
     if way.obstacles.is_empty() { return :with_leftover }
     if way.rank() < best.rank() { best = way }
   }

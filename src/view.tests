@@ -247,7 +247,7 @@ test "a way that's short of several inks goes by their total" {
     == ["A2", "A3", "A1", "B2", "Base"]
 
   stocked = sample_folder.to_shop()
-  expect shelf.ways(stocked, stocked.recipes[0].formula, 10_000).map(way => way.lack())
+  expect shelf.ways(stocked, stocked.recipes[0].formula, 10_000).map(way => way.lack)
     == [27_250, 27_707, 28_928, 29_300, 29_300]
 }
 

@@ -30,6 +30,10 @@ pub fn closeness(difference: Difference) -> Str {
   if shown < 10 { "near" } else { "far" }
 }
 
+pub proof fn same_number_same_word(one: Difference, other: Difference) {
+  claim if difference_text(one) == difference_text(other) { closeness(one) == closeness(other) }
+}
+
 // Names the first ink that's in the way, and counts the rest. There has to be one.
 pub fn obstacles_text(obstacles: [(InkId, Obstacle)], inks: [Ink]) -> Text {
   (ink, obstacle) = obstacles[0]
