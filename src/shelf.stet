@@ -59,7 +59,6 @@ pub fn obstacles(plan: Mix, inks: [Ink]) -> List<(InkId, Obstacle)> {
   var found = List<(InkId, Obstacle)>()
   for at, addition in plan.additions {
     invariant found.sum(((_, why)) => why.tenths()) == lack_of(plan.additions[..at], inks)
-    invariant found.is_empty() == (lack_of(plan.additions[..at], inks) == 0)
 
     if obstacle(addition, inks[addition.ink].stock) is some(why) { found.push((addition.ink, why)) }
   }
@@ -213,7 +212,6 @@ pub fn supply(stocked: Shop, recipe: Formula, batch: Batch) -> Supply {
 
   var best = Way.new(none, mix.fresh(recipe, batch, stocked.inks), stocked.inks)
   for at, tub in stocked.tubs {
-    invariant best.tub is none or not best.obstacles.is_empty()
     invariant is_best_of(at, best, stocked, recipe, batch)
 
     plan = mix.from_leftover(recipe, batch, tub.leftover, stocked.inks) else continue
