@@ -251,7 +251,9 @@ fn Model.check(self, frame: tui.Frame) {
 test "every screen shows what the plain shop says" (seed: u64) {
   var rng = random.new(seed)
   stocked = plain_shop.random_shop(edit rng)
-  var state = App.new(stocked.to_sheets().to_shop()), session = ui.Session.new((100, 30))
+
+  // The model doesn't wrap, so the window is wide enough for the longest reason.
+  var state = App.new(stocked.to_sheets().to_shop()), session = ui.Session.new((120, 30))
   var model = Model {
     stocked,
     wanted: pick(edit rng, palette),

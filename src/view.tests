@@ -216,6 +216,22 @@ test "the list gives the smallest shortage, and the tub that it's from" {
     .any(row => row.ends_with(ending))
 }
 
+test "at 80 columns a reason wraps with its tub, and each recipe can still be scrolled to" {
+  rows = rows_at((80, 24), sample_folder, "teal\r10 kg\r{down}\r")
+  expect rows[3].contains("Harbor Teal [red] No: 695.0 g short of Process Blue,")
+  expect rows[4].starts_with("[red] +1 more (using A2)")
+
+  var state = App.new(sample_folder.to_shop()), session = ui.Session.new((80, 24))
+  session.send_keys("teal\r10 kg\r{down}\r")
+  for at in 0..13 {
+    frame = render(edit session, edit state)
+    current = state.search else panic("there's no search")
+    name = current.recipe_of(current.listings.value[at].found.swatch).name
+    expect ui.highlighted_text(frame).contains(name)
+    session.send_keys(down)
+  }
+}
+
 // Returns the rows of Harbor Teal's ways, and those of the sheet that it opens at.
 fn harbor_teal_in(amount: Str) -> (List<Text>, List<Text>) {
   rows = rows_at((120, 40), sample_folder, "teal\r{amount}\r{down}\r\r")

@@ -27,6 +27,7 @@ fn main() {
   driver.play([
     ("", "What color?"),
     ("0 0 0\r10000kg\r\r", "20,000 recipes measured on Fabric 0"),
+    ("", "(using T"),
     ("\r", "34 of 1,000 leftover tubs"),
     ("", "Weigh out 10,000,000.0 g"),
   ])
