@@ -1,7 +1,7 @@
 # Notes
 
 ## Open questions about the spec
-None.
+- Should a used-up tub's row go even if I've written a note in it? It does for now, since the row is that tub's. Undo brings it back, but only in the same run.
 
 ## Rules that must always hold
 1. A leftover is suggested only if adding ink to it reaches the recipe. I'm never asked to take an ink out, or to use more than the tub holds.
@@ -12,6 +12,12 @@ None.
 6. Every recipe that was measured on my fabric is listed, with the closest first.
 7. When the list says that I can't make a recipe, its reason is that of the way that the recipe opens at, and no other way of it lacks less.
 8. The same ΔE on the screen always has the same word beside it.
+9. Recording a mix takes exactly the sheet's weights from the shelf and the tub, which come to the batch. Nothing goes below zero.
+10. After any change, I see the same answers that a restart would give.
+11. Saving never loses anything else that I've put in my files. Only the cells and rows that a change is about may change, and nothing is saved if any of the four files differs from what the program last read or wrote.
+12. A change is saved whole or not at all, even if the save fails or the program is killed.
+13. Undo leaves the files byte for byte as they were before that change.
+14. Browsing writes nothing, and works in a read-only folder.
 
 ## Other rules
 - The fabric is always asked for, and never assumed. A recipe with no swatch on that fabric isn't listed.
@@ -24,6 +30,15 @@ None.
 - A reason names the first of the recipe's inks that's in the way, and counts the rest. In the list, it ends with the name of the way's tub if it has one, as in "(using A3)".
 - A new amount keeps the same recipe open, even if `m` now hides it, and the same tub chosen if it still fits. The list stays on its recipe if that's still listed. Otherwise, or after a new color or fabric, it goes to the closest.
 - A long name or reason wraps onto more rows. From 80 columns up, only a panel's title is ever cut short.
+- `x` is offered only if the chosen way can be made. An ink that runs out stays listed, at 0, and a tub that's used up is removed. The batch doesn't become a tub.
+- A leftover changes no base ink. A new name makes a new tub, after the others. Spaces around a name are dropped, and a blank one is refused.
+- A leftover is added to a tub that holds its recipe, unless that would pass 10,000 kg. A tub of another recipe is refused, unless it has 0 g, and then it takes this recipe. A tub keeps the spelling of its name.
+- A refusal says why, and the answer stays to be corrected. Escape at either of a leftover's questions cancels it all.
+- `u` is offered only when this run has a mix or a leftover to take back.
+- A mix, a leftover or an undo returns to the list, with a line that says what was done, or why it wasn't saved, until the next key. The job and `m` stay. The list stays on its recipe if that's still listed, and otherwise goes to the closest.
+- At 80 by 24, all of the keys on offer can be read.
+- A changed weight is written in grams with one decimal, as 2585.0. A new row is blank in my other columns, and has its name as I typed it, even one such as =A1 that a spreadsheet takes for a formula. A file with no line break at its end still has none, unless a blank row needs it.
+- A file that's read-only isn't replaced, even if its folder can be written.
 - Escape cancels a question, or quits if there hasn't been a search yet.
 - A tub holds its recipe as recipes.csv has it now. So a changed or one-off mix needs a recipe name of its own, though it needs no swatch.
 - ΔE is shown to one decimal, and that number is called a match below 1.0, close below 3.0, near below 10.0, and otherwise far. The list's order goes by the unrounded ΔE, and ties keep the order of swatches.csv.
