@@ -1,7 +1,7 @@
 // What the shop knows and has: its base inks, past recipes, measured swatches and leftover tubs.
 import ./color { Difference, Lab }
 import ./formula { Formula }
-import ./mix { Ink, Leftover }
+import ./mix { Ink, Leftover, Mix }
 
 pub data Recipe { name: Text, formula: Formula }
 
@@ -36,6 +36,16 @@ pub fn Shop.new(
   proved require every tub in tubs { holds_its_recipe(tub, recipes) }
 
   Shop { inks, recipes, swatches, tubs }
+}
+
+// Takes a mix's weights from the shelf, and from the tub that it starts from. They have to be
+// there.
+pub fn Shop.take_out(edit self, plan: Mix, tub: Size?) {
+  for addition in plan.additions { @inks[addition.ink].stock -= addition.weight }
+  if tub is some(at) {
+    @tubs[at].leftover.weight -= plan.from_leftover
+    if @tubs[at].leftover.weight == 0 { _ = @tubs.remove(at) }
+  }
 }
 
 pub data Match { swatch: Swatch, difference: Difference }
