@@ -1,4 +1,5 @@
-// Reads a shop from the four spreadsheets that the printer keeps.
+// Reads a shop from the four spreadsheets that the printer keeps, and writes its stock back to
+// them.
 import csv
 import unicode
 import ./color
@@ -17,6 +18,9 @@ pub data Sheets { inks: Text, recipes: Text, swatches: Text, tubs: Text }
 // `row` is the number that a spreadsheet shows beside the row.
 pub data Mistake { sheet: Sheet, row: Size, message: Text }
 
+const ink_columns: [Str; 2] = ["ink", "grams"]
+const tub_columns: [Str; 3] = ["tub", "recipe", "grams"]
+
 // Fails at the first mistake, since a recipe with a row left out would be mixed wrong.
 pub fn Sheets.to_shop(self) -> Shop {
   (inks, ink_names) = read_inks(@inks)
@@ -28,7 +32,7 @@ pub fn Sheets.to_shop(self) -> Shop {
 
 fn read_inks(text: Str) -> (List<Ink>, Names) {
   var inks = List<Ink>(), names = Names { sheet: :inks }
-  for row in rows(:inks, text, ["ink", "grams"]) {
+  for row in rows(:inks, text, ink_columns) {
     names.add(row, row.cell("ink"))
     inks.push(Ink { name: row.cell("ink"), stock: row.weight() })
   }
@@ -85,7 +89,7 @@ fn read_tubs(text: Str, recipes: [Recipe], recipe_names: Names) -> List<Tub> {
   }
 
   var tubs = List<Tub>(), names = Names { sheet: :tubs }
-  for row in rows(:tubs, text, ["tub", "recipe", "grams"]) {
+  for row in rows(:tubs, text, tub_columns) {
     names.add(row, row.cell("tub"))
     recipe = recipe_names.look_up(row, row.cell("recipe"))
     leftover = Leftover { formula: recipes[recipe].formula, weight: row.weight() }
@@ -93,6 +97,71 @@ fn read_tubs(text: Str, recipes: [Recipe], recipe_names: Names) -> List<Tub> {
   }
 
   tubs
+}
+
+// Returns these sheets with the weights and tubs of `stocked`, which has the same inks and recipes.
+// Only the cells and rows that differ are rewritten.
+pub fn Sheets.with_stock_of(self, stocked: Shop) -> Sheets {
+  Sheets { ..self, inks: rewrite_inks(@inks, stocked.inks), tubs: rewrite_tubs(@tubs, stocked) }
+}
+
+fn rewrite_inks(text: Str, inks: [Ink]) -> Text {
+  var editor = Editor.new(:inks, text, ink_columns)
+  for at, row in rows(:inks, text, ink_columns) { editor.set_weight(row, inks[at].stock) }
+  editor.finish()
+}
+
+fn rewrite_tubs(text: Str, stocked: Shop) -> Text {
+  var editor = Editor.new(:tubs, text, tub_columns), kept = 0
+  for row in rows(:tubs, text, tub_columns) {
+    if stocked.tubs.get(kept) is some(tub) and tub.name == row.cell("tub") {
+      editor.set_weight(row, tub.leftover.weight)
+      kept += 1
+    } else {
+      editor.remove(row)
+    }
+  }
+
+  editor.finish()
+}
+
+// Collects changes to a sheet that has been read without a mistake.
+type Editor {
+  text: Str,
+  separator: csv.Separator,
+  headings: List<Text>,
+  changes: List<csv.Change> = [],
+}
+
+fn Editor.new(sheet: Sheet, text: Str, columns: [Str]) -> Editor {
+  separator = separator_of(sheet, text, columns)
+  var reader = Reader.new(sheet, text, separator)
+  Editor { text, separator, headings: reader.headings() }
+}
+
+fn Editor.set(edit self, row: Row, column: Str, value: Str) {
+  at = @headings.find_where(heading => heading == column) else panic("{column} wasn't read")
+  @changes.push(:set(row.number, at, value))
+}
+
+// A weight that hasn't changed stays as it was written.
+fn Editor.set_weight(edit self, row: Row, weight: Grams) {
+  if row.weight() != weight { @set(row, "grams", "{weight}") }
+}
+
+fn Editor.remove(edit self, row: Row) { @changes.push(:remove(row.number)) }
+
+fn Editor.finish(self) -> Text {
+  writer = csv.Writer.for_programs(@separator)
+  var changed = csv.with_changes(@text, writer, @changes) catch e { panic("it was read: {e}") }
+
+  // A last row with no line break is removed along with the break before it. That's all there is of
+  // an empty row, so then it's put back.
+  if changed.ends_with("\n") and not @text.ends_with("\n") {
+    changed.add(if @text[changed.size..].starts_with("\r") { "\r\n" } else { "\n" })
+  }
+
+  changed
 }
 
 // The names that a sheet defines, and the position of each.

@@ -87,14 +87,14 @@ const remarks: List<Text> = [
 
 // Writes a table as a spreadsheet might, with other columns and blank rows anywhere. Returns the
 // text and the number of each of the table's rows.
-fn with_clutter(cells: [[Str; 2]], edit rng: Rng) -> (Text, List<Int>) {
+fn with_clutter<n>(cells: [[Str; n]], edit rng: Rng) -> (Text, List<Int>) {
   separator: csv.Separator = match rng.below(3) {
     0 => ','
     1 => ';'
     else => '\t'
   }
 
-  var columns: List<Int?> = [0, 1], numbers = List<Int>(), written = 0
+  var columns: List<Int?> = List.filled_by(n, at => some(at)), numbers = List<Int>(), written = 0
   columns.grow_by(rng.below(4), none)
   rng.shuffle(edit columns)
 
@@ -233,4 +233,61 @@ test "a number with a mark between its thousands is never read as another" (numb
 
 test "no row can crash the reader" (sheet: Sheet, cells: List<Text>) {
   _ = complaint(sheet, cells.join(","))
+}
+
+// Returns `texts` with the stock that these other sheets have.
+fn restocked(texts: Sheets, inks: Str, tubs: Str) -> Sheets {
+  other = Sheets { ..texts, inks: "ink,grams\n{inks}", tubs: "tub,recipe,grams\n{tubs}" }
+  texts.with_stock_of(other.to_shop())
+}
+
+test "a changed weight is in grams with one decimal, and the others stay as they were written" {
+  expect good.with_stock_of(good.to_shop()) == good
+  expect restocked(good, "White,1500\nBlue,10000kg", "T1,Sky,7") == Sheets {
+    ..good,
+    inks: "ink,grams\nWhite,1.5kg\nBlue,10000000.0\n",
+    tubs: "tub,recipe,grams\nT1,sky,7.0\n",
+  }
+}
+
+test "quotes, spaces and mixed line endings stay" {
+  inks = "\u{feff}\"Grams\", ink \r\n\n\"1500\", white\n,\r\n 0 ,\"Blue\""
+  expect restocked(Sheets { ..good, inks }, "White,0\nBlue,0", "T1,Sky,250.5").inks
+    == inks.replace("1500", "0.0")
+}
+
+test "a tub's row is removed, and the blank rows around it stay" {
+  (rows_before, rows_after) = each(
+    ("|T1,Sky,1|T2,Sky,2|", "|T1,Sky,1|"),
+    ("|T2,Sky,2||T1,Sky,1", "||T1,Sky,1"),
+    ("|T1,Sky,1|T2,Sky,2", "|T1,Sky,1"),
+    ("|T1,Sky,1|,,|T2,Sky,2", "|T1,Sky,1|,,"),
+    ("|T1,Sky,1||T2,Sky,2", "|T1,Sky,1||"),
+    ("|T1,Sky,1|||T2,Sky,2", "|T1,Sky,1|||"),
+  )
+  ending = each("\n", "\r\n")
+  texts = Sheets { ..good, tubs: "tub,recipe,grams{rows_before}".replace("|", ending) }
+  expect restocked(texts, "White,1500\nBlue,0", "T1,Sky,1").tubs
+    == "tub,recipe,grams{rows_after}".replace("|", ending)
+}
+
+test "whatever else is in the sheets, only the changed weights are rewritten" (seed: u64) {
+  var rng = random.new(seed)
+  (inks, _) = with_clutter([["ink", "grams"], ["White", "1500"], ["Blue", "2 kg"]], edit rng)
+  (tubs, _) =
+    with_clutter([["tub", "recipe", "grams"], ["T1", "Sky", "77"], ["T2", "Sky", "88"]], edit rng)
+  expect restocked(Sheets { ..good, inks, tubs }, "White,3\nBlue,2000", "T1,Sky,77\nT2,Sky,0.1")
+    == Sheets { ..good, inks: inks.replace("1500", "3.0"), tubs: tubs.replace("88", "0.1") }
+}
+
+test "whatever else is in the sheet, only a used-up tub's row is removed" (seed: u64) {
+  var rng = random.new(seed)
+  (tubs, numbers) =
+    with_clutter([["tub", "recipe", "grams"], ["T1", "Sky", "7"], ["T2", "Sky", "8"]], edit rng)
+  (left, gone) = each(("T2,Sky,8", 1), ("T1,Sky,7", 2))
+
+  // Only rows end in CR LF here, since a remark's line break is LF.
+  var lines = tubs.split_text("\r\n").list()
+  _ = lines.remove(numbers[gone] - 1)
+  expect restocked(Sheets { ..good, tubs }, "White,1500\nBlue,0", left).tubs == lines.join("\r\n")
 }
