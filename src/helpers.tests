@@ -1,7 +1,8 @@
 // What several modules' tests share.
+import system { FakeDisk }
 import extra/tui { Frame, Run }
 import ./formula { Formula, Ingredient }
-import ./sheets { Sheets }
+import ./sheets { Sheet, Sheets }
 
 // Ink i gets `parts[i]`, and is left out if that's 0.
 pub fn formula_of(parts: [Int]) -> Formula {
@@ -37,6 +38,16 @@ fn color_tag(run: Run) -> Text {
 
 pub fn patch_tag(channels: [u8; 3]) -> Text {
   "[#{channels.map(channel => Int(channel).hex(2)).join("")}]"
+}
+
+// Returns a disk that has these sheets in the folder "shop".
+pub fn disk_with(texts: Sheets) -> FakeDisk {
+  var disk = FakeDisk.new()
+  for sheet in Sheet.all {
+    disk.files["shop/{sheet.file()}"] = copy texts.text(sheet).bytes
+  }
+
+  disk
 }
 
 pub const sample = Sheets {

@@ -8,8 +8,8 @@ import system
 import terminal
 import extra/term_ui as ui
 import ./app { App }
-import ./sheets { Mistake, Sheet, Sheets }
-import ./shop { Shop }
+import ./sheets { Mistake }
+import ./storage
 import ./view
 
 // Finds the closest past ink mixes for a color. FOLDER holds inks.csv, recipes.csv, swatches.csv
@@ -20,19 +20,6 @@ Options is cli.Cli { folder as "FOLDER" }
 
 // How long the program has to finish after a signal such as SIGTERM.
 const time_to_stop = 5s
-
-fn load(folder: Path) -> Shop {
-  texts = Sheets {
-    inks: read(folder, :inks),
-    recipes: read(folder, :recipes),
-    swatches: read(folder, :swatches),
-    tubs: read(folder, :tubs),
-  }
-
-  texts.to_shop()
-}
-
-fn read(folder: Path, sheet: Sheet) -> Text { io.read_text("{folder}/{sheet.file()}") }
 
 // Takes over the terminal, runs the view until it ends, and then puts the terminal back.
 fn run_on_screen(edit app: App) -> ui.Ending {
@@ -49,7 +36,7 @@ fn run_on_screen(edit app: App) -> ui.Ending {
 
 fn main() -> u8 {
   options = cli.read<Options>("inkfinder") catch e { return cli.report(e) }
-  loaded = load(options.folder.path()) catch e {
+  loaded = storage.load(options.folder.path()).to_shop() catch e {
     return match e {
       io.Error(reason) => io.report(1, "inkfinder: {reason}")
       Mistake(mistake) => {

@@ -1,20 +1,11 @@
 // These tests run the real main on a fake terminal. Time is simulated, so waiting takes no time.
 import sockets { FakeSignals }
-import system { FakeDisk, FakeEnv, FakeLog, FakeStdin, FakeStdout }
+import system { FakeEnv, FakeLog, FakeStdin, FakeStdout }
 import unix { FakeTerminal }
-import ./helpers { sample }
-
-fn disk_with_shop() -> FakeDisk {
-  var disk = FakeDisk.new()
-  disk.files["shop/inks.csv"] = copy sample.inks.bytes
-  disk.files["shop/recipes.csv"] = copy sample.recipes.bytes
-  disk.files["shop/swatches.csv"] = copy sample.swatches.bytes
-  disk.files["shop/tubs.csv"] = copy sample.tubs.bytes
-  disk
-}
+import ./helpers { disk_with, sample }
 
 with Env = FakeEnv { vars: Map(), arguments: ["shop"] },
-  Fs, Disk = disk_with_shop(),
+  Fs, Disk, FileInfo, FileControl = disk_with(sample),
   Log = FakeLog.new(),
   Signals = FakeSignals.new(),
   Stdin = FakeStdin { input: [], stays_open: true },

@@ -15,6 +15,15 @@ pub fn Sheet.file(self) -> Text { "{@name}.csv" }
 // The text of each sheet, as CSV.
 pub data Sheets { inks: Text, recipes: Text, swatches: Text, tubs: Text }
 
+pub fn Sheets.text(self, sheet: Sheet) -> Str {
+  match sheet {
+    :inks => @inks
+    :recipes => @recipes
+    :swatches => @swatches
+    :tubs => @tubs
+  }
+}
+
 // `row` is the number that a spreadsheet shows beside the row.
 pub data Mistake { sheet: Sheet, row: Size, message: Text }
 

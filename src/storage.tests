@@ -1,0 +1,109 @@
+import system { FakeDisk }
+import tasks
+import ./helpers { disk_with, sample }
+
+with Fs, Disk, FileInfo, FileControl = disk_with(sample)
+
+// As after a mix that uses up a tub, which changes two files.
+const mixed = Sheets {
+  ..sample,
+  inks: sample.inks.replace("5000", "4850.0"),
+  tubs: sample.tubs.replace("\nSky tub,Sky,400", ""),
+}
+
+fn has_only_the_sheets() -> Bool {
+  io.list_names("shop") == Sheet.all.map(sheet => sheet.file())
+}
+
+test "a save changes the files, keeps their modes and leaves nothing else" {
+  run_as_written()
+  file_details.chmod("shop/tubs.csv", 0o640)
+  save("shop", sample, mixed)
+  expect load("shop") == mixed and has_only_the_sheets()
+  expect (file_details.metadata("shop/tubs.csv", follow: true)?.mode else 0) % 0o1000 == 0o640
+}
+
+test "a sheet that's a link stays one" {
+  run_as_written()
+  io.rename("shop/inks.csv", "shop/2027.csv")
+  file_details.make_symlink("2027.csv", "shop/inks.csv")
+  save("shop", sample, mixed)
+  expect load("shop") == mixed and io.read_text("shop/2027.csv") == mixed.inks
+}
+
+test "nothing is written if any file has changed, even one that the save isn't about" {
+  run_as_written()
+  sheet = each(Sheet.all)
+  name = "shop/{sheet.file()}"
+  match each(0..3) {
+    0 => Fs.files[name] = concat([sample.text(sheet), "\n"])
+    1 => Fs.files[name] = [0xff]
+    else => _ = Fs.files.swap_remove(name)
+  }
+
+  files = copy Fs.files
+  expect save("shop", sample, mixed) fails Unsaved.changed(named) and named == sheet
+  expect Fs.files == files
+}
+
+test "nothing is saved if a file or the folder is read-only" {
+  run_as_written()
+  file_details.chmod("shop/{each("inks.csv", "tubs.csv")}", 0o444)
+  if each(false, true) { file_details.chmod("shop", 0o555) }
+  expect save("shop", sample, mixed) fails Unsaved.failed(io.Error { reason: :denied, .. })
+  expect load("shop") == sample and has_only_the_sheets()
+}
+
+test "a full disk leaves the files as they were" {
+  run_as_written()
+  Fs.free_bytes = each(0, 60, 120, 170)
+  expect save("shop", sample, mixed) fails Unsaved.failed(io.Error { reason: :full, .. })
+  expect load("shop") == sample and has_only_the_sheets()
+}
+
+test "whichever call fails, the files are as the save says, and it can be tried again" {
+  run_as_written()
+  at = each(0..200)
+  Fs.failing_calls = [at]
+  is_saved = {
+    save("shop", sample, mixed)
+    true
+  } catch _ {
+    false
+  }
+
+  if at == 199 { expect not Fs.failing_calls.is_empty() }  // So no call was left out.
+
+  Fs.failing_calls = []
+  expect load("shop") == if is_saved { mixed } else { sample }
+  if not is_saved { save("shop", sample, mixed) }
+  expect load("shop") == mixed
+}
+
+test "the files are put back even if syncs go on failing" {
+  run_as_written()
+  Fs.syncs_before_failure = each(0..20)
+  is_saved = {
+    save("shop", sample, mixed)
+    true
+  } catch _ {
+    false
+  }
+
+  expect load("shop") == if is_saved { mixed } else { sample }
+}
+
+test "of two copies that save at once, one is saved and the other is told of the change" {
+  other = Sheets { ..sample, tubs: "{sample.tubs}\nNew tub,Sky,5.0" }
+  outcomes = simulate(only: [], () => tasks.map([mixed, other], wanted => {
+    {
+      save("shop", sample, wanted)
+      "saved"
+    } catch why {
+      if why is :changed(_) { "changed" } else { "failed" }
+    }
+  }))
+
+  expect outcomes.sorted() == ["changed", "saved"]
+  expect load("shop") == if outcomes[0] == "saved" { mixed } else { other }
+}
