@@ -38,6 +38,7 @@
 - A mix, a leftover or an undo returns to the list, with a line that says what was done, or why it wasn't saved, until the next key. The job and `m` stay. The list stays on its recipe if that's still listed, and otherwise goes to the closest.
 - At 80 by 24, all of the keys on offer can be read.
 - A changed weight is written in grams with one decimal, as 2585.0. A new row is blank in my other columns, and has its name as I typed it, even one such as =A1 that a spreadsheet takes for a formula. A file with no line break at its end still has none, unless a blank row needs it.
+- A save keeps hidden files, whose names begin with .inkfinder-, in the folder while it works. If it's cut short between the two sheets, the next start or save takes it back, or finishes it if the sheet that it reached has been edited since. If both have been, the program exits with 1, and says which one lacks the change.
 - A file that's read-only isn't replaced, even if its folder can be written.
 - Escape cancels a question, or quits if there hasn't been a search yet.
 - A tub holds its recipe as recipes.csv has it now. So a changed or one-off mix needs a recipe name of its own, though it needs no swatch.

@@ -9,7 +9,7 @@ import terminal
 import extra/term_ui as ui
 import ./app { App }
 import ./sheets { Mistake }
-import ./storage
+import ./storage { HalfSaved }
 import ./view
 
 // Finds the closest past ink mixes for a color. FOLDER holds inks.csv, recipes.csv, swatches.csv
@@ -39,6 +39,11 @@ fn main() -> u8 {
   loaded = storage.load(options.folder.path()).to_shop() catch e {
     return match e {
       io.Error(reason) => io.report(1, "inkfinder: {reason}")
+      HalfSaved(half) => {
+        (has_it, lacks_it) = (half.has_it.file(), half.lacks_it.file())
+        problem = "a save that was cut short reached {has_it} but not {lacks_it}, and both have been edited since. Make them agree, and then delete {storage.journal_name} from their folder."
+        io.report(1, "inkfinder: {system.unquoted_line(problem)}")
+      }
       Mistake(mistake) => {
         problem = "{mistake.sheet.file()}, row {mistake.row}: {mistake.message}"
         io.report(1, "inkfinder: {system.unquoted_line(problem)}")

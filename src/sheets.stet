@@ -15,7 +15,7 @@ pub fn Sheet.file(self) -> Text { "{@name}.csv" }
 // The text of each sheet, as CSV.
 pub data Sheets { inks: Text, recipes: Text, swatches: Text, tubs: Text }
 
-pub fn Sheets.text(self, sheet: Sheet) -> Str {
+pub fn Sheets.text(self, sheet: Sheet) -> edit Text {
   match sheet {
     :inks => @inks
     :recipes => @recipes

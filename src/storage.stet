@@ -1,24 +1,49 @@
 // Reads and saves the files in a shop's folder.
 //
-// A save first writes a spare copy of each file as it was and as it will be. After that it only
-// renames, so it can be taken back even on a full disk.
+// A save first writes a spare copy of each file as it was and as it will be, and then a journal of
+// the change. After that it only renames, so it can be taken back even on a full disk. If a kill
+// leaves the journal behind, the next start or save brings the files to one version.
 import file_details
 import io
+import json { Json }
 import ./sheets { Sheet, Sheets }
 
 // Why there was no save. After `not_taken_back`, the files may have some of the change.
-pub type Unsaved = changed(Sheet) | failed(io.Error) | not_taken_back(io.Error)
+pub type Unsaved = changed(Sheet) | failed(io.Error) | not_taken_back
+
+// A save was cut short between two files, and both have been edited since. So finishing it or
+// taking it back would lose an edit.
+pub data HalfSaved { has_it: Sheet, lacks_it: Sheet }
+
+pub const journal_name = ".inkfinder-saving.json"
 
 // How long to wait for another copy of the program to finish its save.
 const time_to_wait = 5s
 
+// Returns the sheets with all or none of a save that was cut short. It writes only to put that
+// right on the disk too, and does without if it can't.
 pub fn load(folder: Path) -> Sheets {
-  Sheets {
+  lock: io.Lock? = io.lock("{folder}/", time_to_wait) catch _ { none }
+  var texts = Sheets {
     inks: read(folder, :inks),
     recipes: read(folder, :recipes),
     swatches: read(folder, :swatches),
     tubs: read(folder, :tubs),
   }
+
+  change = unfinished_change(folder) else return texts
+  version = change.version_to_keep(folder)
+  for replacement in change.replacements {
+    if not replacement.look(folder).is_edited {
+      texts.text(replacement.sheet) = replacement.text(version)
+    }
+  }
+
+  if lock is not none {
+    change.settle(version, folder) catch _ {}
+  }
+
+  texts
 }
 
 fn read(folder: Path, sheet: Sheet) -> Text { io.read_text("{folder}/{sheet.file()}") }
@@ -37,13 +62,21 @@ pub fn save(folder: Path, before: Sheets, after: Sheets) fails Unsaved {
 
   {
     _lock = io.lock("{folder}/", time_to_wait)
+    if unfinished_change(folder) is some(change) {
+      change.settle(change.version_to_keep(folder), folder)
+    }
+
     for sheet in Sheet.all {
       if not holds(folder, sheet, before.text(sheet)) { fail Unsaved.changed(sheet) }
     }
 
     Change { replacements }.make(folder)
-  } catch io.Error(e) {
-    fail Unsaved.failed(e)
+  } catch e {
+    fail match e {
+      Unsaved(why) => why
+      io.Error(reason) => Unsaved.failed(reason)
+      HalfSaved(half) => Unsaved.changed(half.has_it)
+    }
   }
 }
 
@@ -52,10 +85,42 @@ type Version = before | after
 data Change { replacements: List<Replacement> }
 data Replacement { sheet: Sheet, before: Text, after: Text }
 
+Change is Json { is_saved = true }
+
+fn journal(folder: Path) -> Path { "{folder}/{journal_name}" }
+
+fn unfinished_change(folder: Path) -> Change? {
+  saved = io.read(journal(folder)) catch io.Error { reason: :missing, .. } { return none }
+  json.decode_saved<Change>(saved) catch _ { fail io.error(journal(folder), :invalid) }
+}
+
+// A file that someone has edited can't be replaced, so it decides. Otherwise a change is kept only
+// if every file has it.
+fn Change.version_to_keep(self, folder: Path) -> Version {
+  found = @replacements.map(replacement => replacement.look(folder))
+  has_it = found.find(Found { version: :after, is_edited: true })
+  lacks_it = found.find(Found { version: :before, is_edited: true })
+  match (has_it, lacks_it) {
+    (some(one), some(other)) => fail HalfSaved {
+      has_it: @replacements[one].sheet,
+      lacks_it: @replacements[other].sheet,
+    }
+    (some(_), none) => :after
+    else => if found.all(file => file.version is :after) { :after } else { :before }
+  }
+}
+
+fn Change.settle(self, version: Version, folder: Path) {
+  @switch_to(version, folder)
+  @sync(folder)
+  clear(folder)
+}
+
 fn Change.make(self, folder: Path) {
   clear(folder)
   {
     for replacement in @replacements { replacement.stage(folder) }
+    io.save(journal(folder), json.encode(self))
     @switch_to(:after, folder)
     @sync(folder)
   } catch e {
@@ -68,7 +133,8 @@ fn Change.make(self, folder: Path) {
 }
 
 fn Change.take_back(self, folder: Path) {
-  @switch_to(:before, folder) catch io.Error(e) { fail Unsaved.not_taken_back(e) }
+  @switch_to(:before, folder) catch _ { fail Unsaved.not_taken_back }
+
   {
     @sync(folder)
     clear(folder)
@@ -80,8 +146,10 @@ fn Change.switch_to(self, version: Version, folder: Path) {
     found = replacement.look(folder)
     if found.version == version { continue }
     if found.is_edited { fail Unsaved.changed(replacement.sheet) }
-    sheet = replacement.sheet
-    io.rename(spare(folder, sheet, version), real_file(folder, sheet), durable: false)
+    file = real_file(folder, replacement.sheet)
+    io.rename(spare(folder, replacement.sheet, version), file, durable: false) catch e {
+      fail io.error(file, e.reason)
+    }
   }
 }
 
@@ -89,13 +157,21 @@ fn Change.sync(self, folder: Path) {
   for replacement in @replacements { io.sync_parent(real_file(folder, replacement.sheet)) }
 }
 
+fn Replacement.text(self, version: Version) -> Str {
+  if version is :after { @after } else { @before }
+}
+
+// A failure names the printer's own file, and not a spare.
 fn Replacement.stage(self, folder: Path) {
   file = real_file(folder, @sheet)
 
   // A rename would replace even a file that's read-only.
   _ = io.open_to_write(file, create: false)
-  io.stage(file, @after, at: spare(folder, @sheet, :after))
-  io.stage(file, @before, at: spare(folder, @sheet, :before))
+  for version in [Version.after, Version.before] {
+    io.stage(file, @text(version), at: spare(folder, @sheet, version)) catch e {
+      fail io.error(file, e.reason)
+    }
+  }
 }
 
 // The version that a file has, or that it had when someone edited it.
@@ -120,7 +196,9 @@ fn spare(folder: Path, sheet: Sheet, version: Version) -> Path {
   "{folder}/.inkfinder-{sheet.name}-{version.name}.csv"
 }
 
+// The journal has to go first, since `look` takes a missing spare for a rename.
 fn clear(folder: Path) {
+  io.remove(journal(folder))
   for sheet in Sheet.all {
     for version in Version.all { io.remove(spare(folder, sheet, version), durable: false) }
   }

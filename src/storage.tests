@@ -1,3 +1,4 @@
+import sim
 import system { FakeDisk }
 import tasks
 import ./helpers { disk_with, sample }
@@ -106,4 +107,102 @@ test "of two copies that save at once, one is saved and the other is told of the
 
   expect outcomes.sorted() == ["changed", "saved"]
   expect load("shop") == if outcomes[0] == "saved" { mixed } else { other }
+}
+
+// Leaves the disk as a kill would, after some number of a save's changes to it.
+fn kill_a_save() {
+  run_as_written()
+  changes = each(0..60)
+  Fs.snapshot_at = changes
+  save("shop", sample, mixed)
+  if changes == 59 { expect not Fs.has_snapshot() }  // So no change was left out.
+  if Fs.has_snapshot() { Fs.files = Fs.at_snapshot().files }
+}
+
+// The text of the files, as a spreadsheet would find them.
+fn on_disk() -> Sheets {
+  Sheets { ..sample, inks: read("shop", :inks), tubs: read("shop", :tubs) }
+}
+
+test "after a kill, the next start has all of the change or none, and can save" {
+  kill_a_save()
+  found = load("shop")
+  expect (found == sample or found == mixed) and on_disk() == found
+  save("shop", found, sample)
+  expect on_disk() == sample and not io.exists(journal("shop"))
+}
+
+test "after a kill, a start in a read-only folder has all of the change or none" {
+  kill_a_save()
+  file_details.chmod("shop", 0o555)
+  found = load("shop")
+  expect found == sample or found == mixed
+}
+
+test "after a kill, a copy that was already running doesn't build on half of the change" {
+  kill_a_save()
+  other = Sheets { ..sample, inks: sample.inks.replace("Red,1000", "Red,5.0") }
+  is_saved = {
+    save("shop", sample, other)
+    true
+  } catch _ {
+    false
+  }
+
+  expect on_disk() == if is_saved { other } else { mixed }
+}
+
+fn add_row(texts: Sheets, sheet: Sheet) -> Sheets {
+  var edited = copy texts
+  edited.text(sheet).add(if sheet is :inks { "\nGold,5000" } else { "\nMine,Sky,1" })
+  edited
+}
+
+fn edit_by_hand(sheet: Sheet) {
+  io.save("shop/{sheet.file()}", add_row(on_disk(), sheet).text(sheet))
+}
+
+test "an edit after a kill is kept, with all of the change or none" {
+  kill_a_save()
+  sheet = each(Sheet.inks, Sheet.tubs)
+  edit_by_hand(sheet)
+  found = load("shop")
+  expect (found == add_row(sample, sheet) or found == add_row(mixed, sheet)) and on_disk() == found
+}
+
+test "if both files are edited after a kill, neither is replaced, and half a change is reported" {
+  kill_a_save()
+  is_half_saved = on_disk() != sample and on_disk() != mixed
+  for sheet in [Sheet.inks, Sheet.tubs] { edit_by_hand(sheet) }
+  edited = on_disk()
+  if is_half_saved {
+    expect load("shop") fails HalfSaved { has_it: :inks, lacks_it: :tubs }
+    io.remove(journal("shop"))
+  }
+
+  expect load("shop") == edited and on_disk() == edited
+}
+
+test "after a power cut, the next start has all of the change or none, and all if it was saved" {
+  run_as_written()
+  Fs.power_loss_after = each(0..60)
+  is_saved = {
+    save("shop", sample, mixed)
+    true
+  } catch _ {
+    false
+  }
+
+  Fs.restart(each(0..10))
+  found = load("shop")
+  expect found == mixed or (found == sample and not is_saved)
+}
+
+test "whatever fails, in a save or in the start after it, there's all of the change or none" {
+  simulate(() => sim.with_crashes(() => {
+    { save("shop", load("shop"), mixed) } catch _ {}
+  }))
+
+  found = load("shop")
+  expect (found == sample or found == mixed) and on_disk() == found
 }
