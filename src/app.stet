@@ -1,13 +1,20 @@
-// The state of the interface: the questions that describe a job, and the search that follows them.
+// The state of the interface: the questions that describe a job, the search that follows them, and
+// the changes to the shelf.
+import ./books { Books }
 import ./color
 import ./grams { Batch }
 import ./search { Job, Search, Wanted }
-import ./shop { Shop }
+import ./shelf { Way }
+import ./shop { RecipeId }
+import ./storage { Unsaved }
 
-pub type Question = color | amount | fabric
+pub type Question = color | amount | fabric | mix
+
+// What came of a change to the shelf.
+pub type Notice = recorded(weight: Batch, recipe: Text) | unsaved(Unsaved)
 
 pub type App {
-  pub readonly shop: Frozen<Shop>,
+  pub readonly books: Books,
   pub readonly fabrics: Frozen<List<(Text, Int)>>,
   // The answers so far. The search starts once there are all three.
   wanted: Wanted? = none,
@@ -19,11 +26,12 @@ pub type App {
   pub typed: Text = "",
   pub highlighted_fabric: Size = 0,
   pub is_refused: Bool = false,
+  pub notice: Notice? = none,
 }
 
-pub fn App.new(take stocked: Shop) -> App {
-  fabrics = Frozen.of(stocked.fabrics())
-  App { shop: Frozen.of(stocked), fabrics }
+pub fn App.new(take books: Books) -> App {
+  fabrics = Frozen.of(books.shop.fabrics())
+  App { books, fabrics }
 }
 
 pub fn App.ask(edit self, question: Question) {
@@ -58,6 +66,23 @@ pub fn App.answer_fabric(edit self) {
   @go_on()
 }
 
+pub fn App.record_mix(edit self) {
+  (recipe, way) = @chosen()
+  @books.record(way) catch why { return @back_to_list(:unsaved(why)) }
+  @back_to_list(:recorded(way.plan.batch, @books.shop.recipes[recipe].name))
+}
+
+// Returns the opened recipe and its chosen way.
+pub fn App.chosen(self) -> (RecipeId, Way) {
+  open = @search?.opened else panic("no recipe is open")
+  (open.found.swatch.recipe, open.ways[open.chosen])
+}
+
+fn App.back_to_list(edit self, take notice: Notice) {
+  if edit @search is some(current) { current.restock(@books.shop) }
+  (@question, @notice) = (none, notice)
+}
+
 fn App.refuse(edit self) { @is_refused = true }
 
 // Asks the next question, or searches if there's none left. The fabric is always asked for, since
@@ -67,6 +92,6 @@ fn App.go_on(edit self) {
   batch = @search?.job.batch else @batch else return @ask(:amount)
   fabric = @fabric else return @ask(:fabric)
   is_makeable_only = @search?.is_makeable_only else false
-  @search = Search.new(@shop, Job { wanted, batch, fabric }, is_makeable_only)
+  @search = Search.new(@books.shop, Job { wanted, batch, fabric }, is_makeable_only)
   @question = none
 }

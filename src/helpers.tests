@@ -1,6 +1,8 @@
 // What several modules' tests share.
 import system { FakeDisk }
 import extra/tui { Frame, Run }
+import ./app { App }
+import ./books { Books }
 import ./formula { Formula, Ingredient }
 import ./sheets { Sheet, Sheets }
 
@@ -39,6 +41,8 @@ fn color_tag(run: Run) -> Text {
 pub fn patch_tag(channels: [u8; 3]) -> Text {
   "[#{channels.map(channel => Int(channel).hex(2)).join("")}]"
 }
+
+pub fn app_with(texts: Sheets) -> App { App.new(Books.new("shop", texts)) }
 
 // Returns a disk that has these sheets in the folder "shop".
 pub fn disk_with(texts: Sheets) -> FakeDisk {
@@ -85,4 +89,16 @@ pub const sample = Sheets {
     Pink tub,Rose,300
     Sky tub,Sky,400
     """,
+}
+
+const sample_inks: Str = embed "../sample/inks.csv"
+const sample_recipes: Str = embed "../sample/recipes.csv"
+const sample_swatches: Str = embed "../sample/swatches.csv"
+const sample_tubs: Str = embed "../sample/tubs.csv"
+
+pub const sample_folder = Sheets {
+  inks: sample_inks,
+  recipes: sample_recipes,
+  swatches: sample_swatches,
+  tubs: sample_tubs,
 }

@@ -8,12 +8,13 @@ import system
 import terminal
 import extra/term_ui as ui
 import ./app { App }
+import ./books { Books }
 import ./sheets { Mistake }
 import ./storage { HalfSaved }
 import ./view
 
 // Finds the closest past ink mixes for a color. FOLDER holds inks.csv, recipes.csv, swatches.csv
-// and tubs.csv.
+// and tubs.csv. Recording a mix or keeping a leftover changes inks.csv and tubs.csv.
 data Options { folder: cli.File }
 
 Options is cli.Cli { folder as "FOLDER" }
@@ -36,7 +37,8 @@ fn run_on_screen(edit app: App) -> ui.Ending {
 
 fn main() -> u8 {
   options = cli.read<Options>("inkfinder") catch e { return cli.report(e) }
-  loaded = storage.load(options.folder.path()).to_shop() catch e {
+  folder = options.folder.path()
+  loaded = Books.new(folder, storage.load(folder)) catch e {
     return match e {
       io.Error(reason) => io.report(1, "inkfinder: {reason}")
       HalfSaved(half) => {

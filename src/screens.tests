@@ -2,8 +2,7 @@
 import random { Rng }
 import extra/term_ui as ui
 import extra/tui
-import ./app { App }
-import ./helpers { colored_rows }
+import ./helpers { app_with, colored_rows }
 import ./plain_shop { PlainShop, PlainSwatch, PlainWay, distance, lab, palette, pick, written }
 import ./view
 
@@ -253,7 +252,7 @@ test "every screen shows what the plain shop says" (seed: u64) {
   stocked = plain_shop.random_shop(edit rng)
 
   // The model doesn't wrap, so the window is wide enough for the longest reason.
-  var state = App.new(stocked.to_sheets().to_shop()), session = ui.Session.new((120, 30))
+  var state = app_with(stocked.to_sheets()), session = ui.Session.new((120, 30))
   var model = Model {
     stocked,
     wanted: pick(edit rng, palette),

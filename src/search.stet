@@ -132,6 +132,10 @@ pub fn Search.choose_way(edit self, chosen: Size) {
   if edit @opened is some(open) { open.chosen = chosen }
 }
 
+pub fn Search.can_be_recorded(self) -> Bool {
+  @opened is some(open) and open.ways[open.chosen].obstacles.is_empty()
+}
+
 // If the chosen way leaves some of its tub behind, returns the smallest batch that wouldn't.
 pub fn Search.batch_for_whole_tub(self) -> Batch? {
   // It's for the opened recipe and the chosen way's tub, and it only ever grows the batch.
@@ -163,14 +167,25 @@ pub fn Search.toggle_makeable_only(edit self) {
   @list_again(@job.batch, not @is_makeable_only)
 }
 
-// The same recipe stays selected if it's still listed. Otherwise the closest one is.
+// Goes back to the list, for a shop whose stock may have changed.
+pub fn Search.restock(edit self, take stocked: Frozen<Shop>) {
+  listings = list(stocked.value, @job, @is_makeable_only)
+  @selected = @place_in(listings)
+  (@shop, @listings, @opened) = (stocked, Frozen.of(listings), none)
+}
+
 fn Search.list_again(edit self, batch: Batch, is_makeable_only: Bool) {
   proved require @opened is none or batch == @job.batch
 
+  listings = list(@shop.value, Job { ..@job, batch }, is_makeable_only)
+  @selected = @place_in(listings)
   @job.batch = batch
   @is_makeable_only = is_makeable_only
-  recipe = @listings.value.get(@selected)?.found.swatch.recipe
-  listings = list(@shop.value, @job, @is_makeable_only)
-  @selected = listings.find_where(listing => listing.found.swatch.recipe == recipe) else 0
   @listings = Frozen.of(listings)
+}
+
+// The same recipe stays selected in a new list if it's still listed. Otherwise the closest one is.
+fn Search.place_in(self, listings: [Listing]) -> Size {
+  recipe = @listings.value.get(@selected)?.found.swatch.recipe
+  listings.find_where(listing => listing.found.swatch.recipe == recipe) else 0
 }

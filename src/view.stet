@@ -1,23 +1,33 @@
 // The screen and its keys: the job at the top, its results, and a dialog for each question.
 import extra/term_ui as ui
 import extra/tui { Run }
-import ./app { App }
+import ./app { App, Notice }
 import ./color
 import ./grams
 import ./recipe_view
 import ./search { Job, Listing, Search }
 import ./shelf { Way }
 import ./shop { Shop }
+import ./storage { Unsaved }
 import ./widgets { bad, bold, dim, good }
 
 // This runs again after every key, so the state is changed only inside a handler.
 pub fn show(edit state: App) {
+  ui.intercept_keys(_ => {
+    state.notice = none
+    false
+  })
+
   if edit state.search is some(current) {
     job_line(current.job)
     if current.opened is some(open) {
       recipe_view.show(edit current, copy open)
+      if current.can_be_recorded() and ui.is_pressed(:char('x'), help: "record mix") {
+        state.ask(:mix)
+      }
     } else {
       results(edit current)
+      if state.notice is some(notice) { notice_line(notice) }
       if ui.is_pressed(:char('c'), help: "color") { state.ask(:color) }
       if ui.is_pressed(:char('f'), help: "fabric") { state.ask(:fabric) }
     }
@@ -33,14 +43,15 @@ pub fn show(edit state: App) {
     some(:color) => color_dialog(edit state)
     some(:amount) => amount_dialog(edit state)
     some(:fabric) => fabric_dialog(edit state)
+    some(:mix) => mix_dialog(edit state)
     none => {}
   }
 }
 
 fn welcome(state: App) {
-  recipes = state.shop.recipes.size.with_noun("recipe", "recipes")
-  inks = state.shop.inks.size.with_noun("base ink", "base inks")
-  tubs = state.shop.tubs.size.with_noun("leftover tub", "leftover tubs")
+  recipes = state.books.shop.recipes.size.with_noun("recipe", "recipes")
+  inks = state.books.shop.inks.size.with_noun("base ink", "base inks")
+  tubs = state.books.shop.tubs.size.with_noun("leftover tub", "leftover tubs")
   ui.panel("Ink Recipe Finder", height: :fill, padding: (1, 0), () => {
     ui.text("Loaded {recipes}, {inks} and {tubs}.")
   })
@@ -108,6 +119,23 @@ fn reason(stocked: Shop, way: Way) -> Text {
   if way.tub is some(at) { "{why} (using {stocked.tubs[at].name})" } else { why }
 }
 
+fn notice_line(notice: Notice) {
+  match notice {
+    :recorded(weight, recipe) => ui.text("Recorded {grams.show(weight)} of {recipe}", style: good)
+    :unsaved(why) => ui.text(why_unsaved(why), style: bad)
+  }
+}
+
+fn why_unsaved(why: Unsaved) -> Text {
+  match why {
+    :changed(sheet) =>
+      "Nothing was saved, since {sheet.file()} has changed. Quit and restart to read it."
+    :failed(reason) => "Nothing was saved: {reason.unquoted()}"
+    :not_taken_back =>
+      "The save failed, and so did taking it back. Quit and restart to see if it was made."
+  }
+}
+
 fn color_dialog(edit state: App) {
   ui.dialog("color", "What color?", width: :fixed(60), () => {
     if answer_input(edit state, "teal, #008080, or L*a*b* such as 48 -30 -9") {
@@ -149,6 +177,23 @@ fn fabric_dialog(edit state: App) {
       },
     )
     if ui.is_pressed(:enter, help: "choose") { state.answer_fabric() }
+    ui.label("")
+    dialog_keys(edit state)
+  })
+}
+
+fn mix_dialog(edit state: App) {
+  (recipe, way) = state.chosen()
+  stocked = state.books.shop
+  start = if way.tub is some(at) {
+    "{grams.show(way.plan.from_leftover)} of {stocked.tubs[at].name}"
+  } else {
+    "base inks alone"
+  }
+
+  ui.dialog("mix", "Record this mix?", width: :fixed(60), () => {
+    ui.text("{grams.show(way.plan.batch)} of {stocked.recipes[recipe].name}, from {start}")
+    if ui.is_pressed(:enter, help: "record") { state.record_mix() }
     ui.label("")
     dialog_keys(edit state)
   })

@@ -1,5 +1,5 @@
 // A Session runs the view with no terminal.
-import ./helpers { colored_rows, sample }
+import ./helpers { app_with, colored_rows, sample, sample_folder }
 import ./mix
 import ./sheets { Sheets }
 
@@ -13,7 +13,7 @@ fn render(edit session: ui.Session, edit state: App) -> tui.Frame {
 
 // Returns the text on the screen after these groups of keys, with one space between words.
 fn screen_after(groups: [Str]) -> Text {
-  var state = App.new(sample.to_shop()), session = ui.Session.new((80, 24)), screen = ""
+  var state = app_with(sample), session = ui.Session.new((80, 24)), screen = ""
   for keys in groups {
     session.send_keys(keys)
     screen = render(edit session, edit state).text()
@@ -49,7 +49,7 @@ test "a recipe that was only measured on white is listed only for white" {
 
 // Returns the session and the screen after these keys.
 fn play(keys: Str) -> (ui.Session, tui.Frame) {
-  var state = App.new(sample.to_shop()), session = ui.Session.new((80, 24))
+  var state = app_with(sample), session = ui.Session.new((80, 24))
   session.send_keys(keys)
   frame = render(edit session, edit state)
   (session, frame)
@@ -128,7 +128,7 @@ const two_fabrics = Sheets {
 }
 
 fn rows_at(size: (Int, Int), shop_sheets: Sheets, keys: Str) -> List<Text> {
-  var state = App.new(shop_sheets.to_shop()), session = ui.Session.new(size)
+  var state = app_with(shop_sheets), session = ui.Session.new(size)
   session.send_keys(keys)
   colored_rows(render(edit session, edit state))
 }
@@ -181,18 +181,6 @@ test "an ink that's too little to weigh is named in the list, the ways and the s
   expect rows.has("Green 0.0 g 0.3 g [red] under 0.1 g: mix more")
 }
 
-const sample_inks: Str = embed "../sample/inks.csv"
-const sample_recipes: Str = embed "../sample/recipes.csv"
-const sample_swatches: Str = embed "../sample/swatches.csv"
-const sample_tubs: Str = embed "../sample/tubs.csv"
-
-const sample_folder = Sheets {
-  inks: sample_inks,
-  recipes: sample_recipes,
-  swatches: sample_swatches,
-  tubs: sample_tubs,
-}
-
 test "README's job opens Harbor Teal, which keeps its own weights once it can't be made" {
   expect rows_after(sample_folder, "teal\r750\r{down}\r\r")[1].starts_with("Harbor Teal: ")
 
@@ -221,7 +209,7 @@ test "at 80 columns a reason wraps with its tub, and each recipe can still be sc
   expect rows[3].contains("Harbor Teal [red] No: 695.0 g short of Process Blue,")
   expect rows[4].starts_with("[red] +1 more (using A2)")
 
-  var state = App.new(sample_folder.to_shop()), session = ui.Session.new((80, 24))
+  var state = app_with(sample_folder), session = ui.Session.new((80, 24))
   session.send_keys("teal\r10 kg\r{down}\r")
   for at in 0..13 {
     frame = render(edit session, edit state)
@@ -304,7 +292,7 @@ test "a reading that rounds to zero has no minus sign, whether it's typed or a s
 }
 
 test "in a short window, the last weight can be scrolled to" {
-  var state = App.new(sample.to_shop()), session = ui.Session.new((80, 15))
+  var state = app_with(sample), session = ui.Session.new((80, 15))
   session.send_keys(open_harbor)
   screen = render(edit session, edit state).text()
   expect screen.contains("in 4 steps (Tab and arrows scroll)") and not screen.contains("Green")
@@ -356,7 +344,7 @@ test "no name, weight or reason is cut off, from 80 columns up" (
   batch: grams.Batch,
 ) {
   word = "x".repeat(1 + letters % 30)
-  var state = App.new(with_longer_names("{word} ".repeat(words % 4)).to_shop())
+  var state = app_with(with_longer_names("{word} ".repeat(words % 4)))
   var session = ui.Session.new((80 + spare_columns % 60, 80))
   for keys in ["teal\r{batch}\r", "{down}\r", "{down}\r", down] {
     session.send_keys(keys)
@@ -378,14 +366,14 @@ test "wrapping leaves room for the weights in a narrow window" {
 }
 
 test "another way's sheet starts at its first step, though the last one was scrolled" {
-  var state = App.new(sample.to_shop()), session = ui.Session.new((80, 15))
+  var state = app_with(sample), session = ui.Session.new((80, 15))
   session.send_keys("{open_harbor}{down}\t{down}{down}\t\x1b[A")
   expect colored_rows(render(edit session, edit state)).any(row => row.contains("stays in the tub"))
 }
 
 test "whatever was pressed before, a new sheet starts at its first step" (choices: List<u8>) {
   keys = [down, "\x1b[A", "\t", "\t{down}{down}\t", "w", "a400\r", "a900\r"]
-  var state = App.new(sample.to_shop()), session = ui.Session.new((100, 15))
+  var state = app_with(sample), session = ui.Session.new((100, 15))
   var shown: mix.Mix? = none
   session.send_keys(open_harbor)
   for choice in choices.first_items(30) {
@@ -412,7 +400,7 @@ test "whatever is pressed, at any size, black never shows white's results" (
   rows: u8,
 ) {
   keys = [down, "\x1b[A", "\r", escape, "\t", "m", "w", "a0.1\r", "a9000kg\r", "cred\r", "f", "a"]
-  var state = App.new(sample.to_shop()), session = ui.Session.new((80, 24))
+  var state = app_with(sample), session = ui.Session.new((80, 24))
   session.send_keys(teal_on_black)
   _ = render(edit session, edit state)
   session.resize((columns, rows % 60))
