@@ -111,19 +111,31 @@ fn read_tubs(text: Str, recipes: [Recipe], recipe_names: Names) -> List<Tub> {
 // Returns these sheets with the weights and tubs of `stocked`, which has the same inks and recipes.
 // Only the cells and rows that differ are rewritten.
 pub fn Sheets.with_stock_of(self, stocked: Shop) -> Sheets {
-  Sheets { ..self, inks: rewrite_inks(@inks, stocked.inks), tubs: rewrite_tubs(@tubs, stocked) }
+  // A sheet with no line break in it takes the kind that inks.csv has.
+  ending: csv.LineEnding = if @inks.contains("\r\n") { :crlf } else { :lf }
+  Sheets {
+    ..self,
+    inks: rewrite_inks(@inks, stocked.inks, ending),
+    tubs: rewrite_tubs(@tubs, stocked, ending),
+  }
 }
 
-fn rewrite_inks(text: Str, inks: [Ink]) -> Text {
+fn rewrite_inks(text: Str, inks: [Ink], ending: csv.LineEnding) -> Text {
   var editor = Editor.new(:inks, text, ink_columns)
   for at, row in rows(:inks, text, ink_columns) { editor.set_weight(row, inks[at].stock) }
-  editor.finish()
+  editor.finish(ending)
 }
 
-fn rewrite_tubs(text: Str, stocked: Shop) -> Text {
+// The tubs that are kept have to be in the sheet's order, with any new ones after them.
+fn rewrite_tubs(text: Str, stocked: Shop, ending: csv.LineEnding) -> Text {
   var editor = Editor.new(:tubs, text, tub_columns), kept = 0
   for row in rows(:tubs, text, tub_columns) {
     if stocked.tubs.get(kept) is some(tub) and tub.name == row.cell("tub") {
+      recipe = stocked.recipes[tub.recipe].name
+      if unicode.name_key(recipe) != unicode.name_key(row.cell("recipe")) {
+        editor.set(row, "recipe", recipe)
+      }
+
       editor.set_weight(row, tub.leftover.weight)
       kept += 1
     } else {
@@ -131,7 +143,15 @@ fn rewrite_tubs(text: Str, stocked: Shop) -> Text {
     }
   }
 
-  editor.finish()
+  for tub in stocked.tubs[kept..] {
+    editor.append(tub_columns, [
+      tub.name,
+      stocked.recipes[tub.recipe].name,
+      "{tub.leftover.weight}",
+    ])
+  }
+
+  editor.finish(ending)
 }
 
 // Collects changes to a sheet that has been read without a mistake.
@@ -160,8 +180,18 @@ fn Editor.set_weight(edit self, row: Row, weight: Grams) {
 
 fn Editor.remove(edit self, row: Row) { @changes.push(:remove(row.number)) }
 
-fn Editor.finish(self) -> Text {
-  writer = csv.Writer.for_programs(@separator)
+// The new row is blank in the other columns.
+fn Editor.append(edit self, columns: [Str], values: [Text]) {
+  @changes.push(:append(@headings.map(heading => if columns.find(heading) is some(at) {
+    values[at]
+  } else {
+    ""
+  })))
+}
+
+// A new row ends as the first row does, or with `ending` if that has no line break.
+fn Editor.finish(self, ending: csv.LineEnding) -> Text {
+  writer = csv.Writer.for_programs(@separator, ending)
   var changed = csv.with_changes(@text, writer, @changes) catch e { panic("it was read: {e}") }
 
   // A last row with no line break is removed along with the break before it. That's all there is of

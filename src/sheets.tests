@@ -291,3 +291,36 @@ test "whatever else is in the sheet, only a used-up tub's row is removed" (seed:
   _ = lines.remove(numbers[gone] - 1)
   expect restocked(Sheets { ..good, tubs }, "White,1500\nBlue,0", left).tubs == lines.join("\r\n")
 }
+
+test "an empty tub that takes another recipe changes in those two cells" {
+  texts = Sheets { ..good, tubs: "grams;note;tub;recipe\n0;cracked; t1 ;\"sky\"" }
+  expect restocked(texts, "White,1500\nBlue,0", "t1,Snow,5").tubs
+    == "grams;note;tub;recipe\n5.0;cracked; t1 ;\"Snow\""
+}
+
+test "a new row comes last, is blank in other columns, and ends as the others do" {
+  (before, added) = each(
+    ("tub,recipe,grams\n,,\n", "T1,Sky,5.0\n"),
+    ("note;grams;tub;;recipe\r\nwashed;;;;", "\r\n;5.0;T1;;Sky"),
+    ("tub\trecipe\tgrams", "\nT1\tSky\t5.0"),
+  )
+  expect restocked(Sheets { ..good, tubs: before }, "White,1500\nBlue,0", "T1,Sky,5").tubs
+    == "{before}{added}"
+}
+
+test "a tub's name reads back as it was typed, whatever else is in the sheet" (
+  seed: u64,
+  typed: Text,
+) {
+  var rng = random.new(seed)
+  (tubs, _) = with_clutter([["tub", "recipe", "grams"], ["T1", "Sky", "7"]], edit rng)
+  texts = Sheets { ..good, tubs }
+  var stocked = texts.to_shop()
+  name = "{remarks[rng.below(remarks.size)]}{each("", "=", "'", "\u{feff}", "|")}{typed}"
+  _ = stocked.put_away(0, 5, name) catch :blank_name { return }
+  changed = texts.with_stock_of(stocked)
+  expect changed.to_shop() == stocked
+  if stocked.tubs.size == 2 {
+    expect changed.tubs.starts_with(tubs) and stocked.tubs[1].name == unicode.trim(name)
+  }
+}

@@ -1,6 +1,8 @@
 // What the shop knows and has: its base inks, past recipes, measured swatches and leftover tubs.
+import unicode
 import ./color { Difference, Lab }
 import ./formula { Formula }
+import ./grams { Batch, Grams }
 import ./mix { Ink, Leftover, Mix }
 
 pub data Recipe { name: Text, formula: Formula }
@@ -46,6 +48,34 @@ pub fn Shop.take_out(edit self, plan: Mix, tub: Size?) {
     @tubs[at].leftover.weight -= plan.from_leftover
     if @tubs[at].leftover.weight == 0 { _ = @tubs.remove(at) }
   }
+}
+
+// Why a leftover can't go in the tub that was named.
+pub type Refusal = blank_name | other_recipe(tub: Text, recipe: Text) | too_heavy(tub: Text)
+
+// Puts a leftover in the tub with this name, or in a new one, and returns that tub's position.
+pub fn Shop.put_away(edit self, recipe: RecipeId, weight: Batch, typed: Str) -> Size {
+  name = unicode.trim(typed)
+  if name.is_empty() { fail Refusal.blank_name }
+  formula = @recipes[recipe].formula
+  at = @find_tub(name) else {
+    @tubs.push(Tub { name, recipe, leftover: Leftover { formula, weight } })
+    return @tubs.size - 1
+  }
+
+  tub = @tubs[at]
+  if tub.recipe != recipe and tub.leftover.weight > 0 {
+    fail Refusal.other_recipe(tub.name, @recipes[tub.recipe].name)
+  }
+
+  total = Grams.of(tub.leftover.weight + weight) else fail Refusal.too_heavy(tub.name)
+  @tubs[at] = Tub { name: tub.name, recipe, leftover: Leftover { formula, weight: total } }
+  at
+}
+
+fn Shop.find_tub(self, name: Str) -> Size? {
+  key = unicode.name_key(name)
+  @tubs.find_where(tub => unicode.name_key(tub.name) == key)
 }
 
 pub data Match { swatch: Swatch, difference: Difference }

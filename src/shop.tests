@@ -57,3 +57,35 @@ test "a tub that's used up is removed, but not one that was empty already" {
   expect left_after_harbor("A,Sky,0\nB,Sky,300\nC,Sky,5\nD,Sky,6", 1).1
     == ["A 0.0", "C 5.0", "D 6.0"]
 }
+
+// Puts away some of the sample's Harbor, and returns the tubs. No ink may change, and nor may any
+// tub if it's refused.
+fn tubs_after(weight: Batch, name: Str) -> List<Text> {
+  tubs = "tub,recipe,grams\nÄ1,Harbor,9999 kg\nB1,Sky,0.1\nC1,Sky,0"
+  before = Sheets { ..sample, tubs }.to_shop()
+  var stocked = copy before
+  at = stocked.put_away(0, weight, name) catch refusal {
+    expect stocked == before
+    fail refusal
+  }
+
+  expect stocked.inks == before.inks
+    and stocked.tubs[at].leftover.formula == before.recipes[0].formula
+  stocked.tubs.map(tub => "{tub.name} {stocked.recipes[tub.recipe].name} {tub.leftover.weight}")
+}
+
+test "a new name makes a new tub after the others, without the spaces around it" {
+  expect tubs_after(5, " \u{a0}d 1 ")
+    == ["Ä1 Harbor 9999000.0", "B1 Sky 0.1", "C1 Sky 0.0", "d 1 Harbor 5.0"]
+  expect tubs_after(5, each("", " ", "\u{a0}")) fails :blank_name
+}
+
+test "a tub of the same recipe is added to, up to 10,000 kg" {
+  expect tubs_after(1000, "ä1") == ["Ä1 Harbor 10000000.0", "B1 Sky 0.1", "C1 Sky 0.0"]
+  expect tubs_after(1000.1, "ä1") fails :too_heavy("Ä1")
+}
+
+test "a tub of another recipe is refused, unless it's empty" {
+  expect tubs_after(5, "b1") fails :other_recipe("B1", "Sky")
+  expect tubs_after(5, "c1") == ["Ä1 Harbor 9999000.0", "B1 Sky 0.1", "C1 Harbor 5.0"]
+}
