@@ -5,13 +5,16 @@ import ./color
 import ./grams { Batch }
 import ./search { Job, Search, Wanted }
 import ./shelf { Way }
-import ./shop { RecipeId }
+import ./shop { RecipeId, Refusal }
 import ./storage { Unsaved }
 
-pub type Question = color | amount | fabric | mix
+pub type Question = color | amount | fabric | mix | leftover_weight | tub_name(Batch)
 
 // What came of a change to the shelf.
-pub type Notice = recorded(weight: Batch, recipe: Text) | unsaved(Unsaved)
+pub type Notice =
+  | recorded(weight: Batch, recipe: Text)
+  | kept(weight: Batch, recipe: Text, tub: Text)
+  | unsaved(Unsaved)
 
 pub type App {
   pub readonly books: Books,
@@ -26,6 +29,7 @@ pub type App {
   pub typed: Text = "",
   pub highlighted_fabric: Size = 0,
   pub is_refused: Bool = false,
+  pub readonly tub_refusal: Refusal? = none,  // why the latest name was refused
   pub notice: Notice? = none,
 }
 
@@ -50,8 +54,7 @@ pub fn App.answer_color(edit self) {
 }
 
 pub fn App.answer_amount(edit self) {
-  weight = grams.parse(@typed) else return @refuse()
-  batch = Batch.of(weight) else return @refuse()
+  batch = @typed_weight() else return @refuse()
   if edit @search is some(current) {
     current.set_batch(batch)
     @question = none
@@ -60,6 +63,8 @@ pub fn App.answer_amount(edit self) {
     @go_on()
   }
 }
+
+fn App.typed_weight(self) -> Batch? { Batch.of(try grams.parse(@typed)) }
 
 pub fn App.answer_fabric(edit self) {
   @fabric = @fabrics.value[@highlighted_fabric].0
@@ -70,6 +75,25 @@ pub fn App.record_mix(edit self) {
   (recipe, way) = @chosen()
   @books.record(way) catch why { return @back_to_list(:unsaved(why)) }
   @back_to_list(:recorded(way.plan.batch, @books.shop.recipes[recipe].name))
+}
+
+pub fn App.answer_leftover_weight(edit self) {
+  weight = @typed_weight() else return @refuse()
+  @ask(:tub_name(weight))
+}
+
+pub fn App.keep_leftover(edit self, weight: Batch) {
+  (recipe, _) = @chosen()
+  tub = @books.keep(recipe, weight, @typed) catch e {
+    match e {
+      Refusal(why) => (@tub_refusal, @is_refused) = (why, true)
+      Unsaved(why) => @back_to_list(:unsaved(why))
+    }
+
+    return
+  }
+
+  @back_to_list(:kept(weight, @books.shop.recipes[recipe].name, @books.shop.tubs[tub].name))
 }
 
 // Returns the opened recipe and its chosen way.

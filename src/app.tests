@@ -13,6 +13,7 @@ with Fs, Disk, FileInfo, FileControl = disk_with(sample_folder)
 
 const down = "\x1b[B"
 const home = "\x1b[H"
+const erase = "\x15"  // Ctrl-U
 const escape = "\x1b"
 
 // One run of the program.
@@ -59,6 +60,11 @@ fn Run.open(edit self, recipe: Str) {
 fn Run.record(edit self, recipe: Str) {
   @open(recipe)
   @press("x\r")
+}
+
+fn Run.keep(edit self, recipe: Str, weight: Str, tub: Str) {
+  @open(recipe)
+  @press("l{weight}\r{tub}\r")
 }
 
 fn after_harbor_teal(texts: Sheets) -> Sheets {
@@ -133,15 +139,17 @@ test "a way that's short can't be recorded, and Escape writes nothing" {
   expect run.rows() == short
 
   run.press("{home}x{escape}")
+  expect run.rows() == opened
+  run.press("l180{each("", "\r", "\rD1")}{escape}")
   expect run.rows() == opened and Fs.changes_tried == 0
 }
 
-test "a mix is refused once a file has changed" {
+test "a change is refused once a file has changed" {
   var run = start()
   run.record("Brewery Teal")
   io.save("shop/inks.csv", files().inks.replace("Green,120", "Green,5000"))
   edited = files()
-  run.record("Harbor Teal")
+  if each(true, false) { run.record("Harbor Teal") } else { run.keep("Harbor Teal", "180", "D1") }
   expect run.shows("inks.csv has changed. Quit and restart") and files() == edited
 }
 
@@ -167,4 +175,82 @@ test "browsing writes nothing, and works in a read-only folder" {
   run.open("Harbor Teal")
   run.press("{down}wa500\r{escape}mcred\rq")
   expect run.session.has_quit() and Fs.changes_tried == changes
+}
+
+test "a leftover goes in a new tub, which the recipe can then be made from" {
+  var run = start()
+  run.record("Harbor Teal")
+  run.press("a500\r")
+  expect run.shows("Harbor Teal No: 16.3 g short of Green (using A1)")
+  mixed = files()
+  run.keep("Harbor Teal", "180", "D1")
+  expect run.rows().has("[green] Kept 180.0 g of Harbor Teal in D1")
+  expect files() == Sheets { ..mixed, tubs: "{mixed.tubs}D1,Harbor Teal,180.0\n" }
+  expect run.shows("500.0 g of teal") and run.shows("Harbor Teal Yes, from a leftover")
+
+  run.press("\r")
+  for step in [
+    "D1 (Harbor Teal) 180.0 g 180.0 g",
+    "Mixing White 147.2 g",
+    "Process Blue 99.2 g",
+    "Green 68.8 g",
+    "Black 4.8 g 500.0 g",
+  ] {
+    expect run.shows(step)
+  }
+}
+
+test "a tub of another recipe is refused, and one of this recipe is added to" {
+  var run = start()
+  run.keep("Harbor Teal", "180", "D1")
+  kept = files()
+  run.keep("Harbor Teal", "0.05 kg", "a1")
+  expect run.shows("A1 holds Seafoam") and files() == kept
+  run.press("{erase}d1")
+  expect not run.shows("holds Seafoam")
+  run.press("\r")
+  expect run.shows("Kept 50.0 g of Harbor Teal in D1")
+  expect files() == Sheets { ..kept, tubs: "{sample_folder.tubs}D1,Harbor Teal,230.0\n" }
+}
+
+test "a leftover's refusal says why, and can be corrected" {
+  var run = start()
+  run.keep("Lagoon", each("", "0", "0.05", "lots", "10000.1 kg"), "")
+  expect run.shows("Give a weight")
+  run.press("{erase}10000 kg\r  \r")
+  expect run.shows("Give the tub a name")
+  run.press("A3\r")
+  expect run.shows("A3 would hold more than 10,000 kg") and Fs.changes_tried == 0
+  run.press("{erase} D1 \r")
+  expect files().tubs == "{sample_folder.tubs}D1,Lagoon,10000000.0\n"
+}
+
+test "the leftover is of the opened recipe, even if m now hides it" {
+  var run = start()
+  run.press("m\ra1100\r")
+  run.press("l600\rD1\r")
+  expect files().tubs.ends_with("D1,Harbor Teal,600.0\n") and run.shows("Harbor Teal Yes")
+}
+
+// Gives a sheet a byte order mark, CR LF, semicolons, a blank row, a first column of notes and no
+// last line break.
+fn with_habits(text: Str) -> Text {
+  rows = text.replace(",", ";").lines().map(line => Text(line))
+  "\u{feff}note;{rows[0]}\r\n\r\n{rows[1..].map(row => "\"a; b\";{row}").join("\r\n")}"
+}
+
+test "a spreadsheet's own habits all stay" {
+  run_as_written()
+  io.save("shop/inks.csv", with_habits(sample_folder.inks.replace("120", "0.12 kg")))
+  io.save("shop/tubs.csv", with_habits(sample_folder.tubs))
+  var run = start()
+  run.record("Harbor Teal")
+  mixed = after_harbor_teal(sample_folder)
+  expect files() == Sheets { ..mixed, inks: with_habits(mixed.inks), tubs: with_habits(mixed.tubs) }
+
+  run.keep("Harbor Teal", "180", `Big; "blue"`)
+  expect files().tubs == "{with_habits(mixed.tubs)}\r\n{`;"Big; ""blue""";Harbor Teal;180.0`}"
+  var restarted = start()
+  restarted.open("Harbor Teal")
+  expect restarted.shows(`Big; "blue" (Harbor Teal) 180.0 g`)
 }

@@ -1,7 +1,8 @@
 // The shop as its files have it. Every change goes through here, and is saved before it's shown.
+import ./grams { Batch }
 import ./shelf { Way }
 import ./sheets { Sheets }
-import ./shop { Shop }
+import ./shop { RecipeId, Shop }
 import ./storage
 
 pub type Books {
@@ -19,6 +20,14 @@ pub fn Books.record(edit self, way: Way) {
   var changed = copy @shop.value
   changed.take_out(way.plan, way.tub)
   @save(changed)
+}
+
+// Returns the position of the tub that the leftover went in.
+pub fn Books.keep(edit self, recipe: RecipeId, weight: Batch, name: Str) -> Size {
+  var changed = copy @shop.value
+  tub = changed.put_away(recipe, weight, name)
+  @save(changed)
+  tub
 }
 
 // The new shop is read from the new sheets, just as a restart would read it.

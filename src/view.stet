@@ -3,11 +3,11 @@ import extra/term_ui as ui
 import extra/tui { Run }
 import ./app { App, Notice }
 import ./color
-import ./grams
+import ./grams { Batch }
 import ./recipe_view
 import ./search { Job, Listing, Search }
 import ./shelf { Way }
-import ./shop { Shop }
+import ./shop { Refusal, Shop }
 import ./storage { Unsaved }
 import ./widgets { bad, bold, dim, good }
 
@@ -25,6 +25,8 @@ pub fn show(edit state: App) {
       if current.can_be_recorded() and ui.is_pressed(:char('x'), help: "record mix") {
         state.ask(:mix)
       }
+
+      if ui.is_pressed(:char('l'), help: "keep leftover") { state.ask(:leftover_weight) }
     } else {
       results(edit current)
       if state.notice is some(notice) { notice_line(notice) }
@@ -44,6 +46,8 @@ pub fn show(edit state: App) {
     some(:amount) => amount_dialog(edit state)
     some(:fabric) => fabric_dialog(edit state)
     some(:mix) => mix_dialog(edit state)
+    some(:leftover_weight) => leftover_dialog(edit state)
+    some(:tub_name(weight)) => tub_dialog(edit state, weight)
     none => {}
   }
 }
@@ -122,6 +126,8 @@ fn reason(stocked: Shop, way: Way) -> Text {
 fn notice_line(notice: Notice) {
   match notice {
     :recorded(weight, recipe) => ui.text("Recorded {grams.show(weight)} of {recipe}", style: good)
+    :kept(weight, recipe, tub) =>
+      ui.text("Kept {grams.show(weight)} of {recipe} in {tub}", style: good)
     :unsaved(why) => ui.text(why_unsaved(why), style: bad)
   }
 }
@@ -152,10 +158,12 @@ fn color_dialog(edit state: App) {
   })
 }
 
+const weight_advice = "Give a weight from 0.1 g to 10000 kg, in steps of 0.1 g."
+
 fn amount_dialog(edit state: App) {
   ui.dialog("amount", "How much ink?", width: :fixed(60), () => {
     if answer_input(edit state, "grams, as in 750, or 1.5 kg") { state.answer_amount() }
-    refusal(state, "Give a weight from 0.1 g to 10000 kg, in steps of 0.1 g.")
+    refusal(state, weight_advice)
     dialog_keys(edit state)
   })
 }
@@ -197,6 +205,43 @@ fn mix_dialog(edit state: App) {
     ui.label("")
     dialog_keys(edit state)
   })
+}
+
+fn leftover_dialog(edit state: App) {
+  ui.dialog("leftover", "How much is left over?", width: :fixed(60), () => {
+    ui.text("{opened_name(state)}, without its tub")
+    if answer_input(edit state, "grams, as in 180, or 0.5 kg") { state.answer_leftover_weight() }
+    refusal(state, weight_advice)
+    dialog_keys(edit state)
+  })
+}
+
+fn tub_dialog(edit state: App, weight: Batch) {
+  recipe = opened_name(state)
+  ui.dialog("tub", "In which tub?", width: :fixed(60), () => {
+    ui.text("{grams.show(weight)} of {recipe}")
+    if answer_input(edit state, "a new name, or a tub that's empty or has this recipe") {
+      state.keep_leftover(weight)
+    }
+
+    if state.is_refused and state.tub_refusal is some(why) {
+      ui.text(why_refused(why), style: bad)
+    } else {
+      ui.label("")
+    }
+
+    dialog_keys(edit state)
+  })
+}
+
+fn opened_name(state: App) -> Text { state.books.shop.recipes[state.chosen().0].name }
+
+fn why_refused(why: Refusal) -> Text {
+  match why {
+    :blank_name => "Give the tub a name."
+    :other_recipe(tub, recipe) => "{tub} holds {recipe}"
+    :too_heavy(tub) => "{tub} would hold more than 10,000 kg"
+  }
 }
 
 // Returns true at Enter. A refusal is shown until the answer is changed.

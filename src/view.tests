@@ -296,7 +296,7 @@ test "in a short window, the last weight can be scrolled to" {
   session.send_keys(open_harbor)
   screen = render(edit session, edit state).text()
   expect screen.contains("in 4 steps (Tab and arrows scroll)") and not screen.contains("Green")
-  session.send_keys("\t{down}{down}")
+  session.send_keys("\t{down}{down}{down}")
   expect render(edit session, edit state).text().contains("Green")
 }
 
