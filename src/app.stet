@@ -1,6 +1,6 @@
 // The state of the interface: the questions that describe a job, the search that follows them, and
 // the changes to the shelf.
-import ./books { Books }
+import ./books { Books, Deed }
 import ./color
 import ./grams { Batch }
 import ./search { Job, Search, Wanted }
@@ -8,13 +8,10 @@ import ./shelf { Way }
 import ./shop { RecipeId, Refusal }
 import ./storage { Unsaved }
 
-pub type Question = color | amount | fabric | mix | leftover_weight | tub_name(Batch)
+pub type Question = color | amount | fabric | mix | leftover_weight | tub_name(Batch) | undo
 
 // What came of a change to the shelf.
-pub type Notice =
-  | recorded(weight: Batch, recipe: Text)
-  | kept(weight: Batch, recipe: Text, tub: Text)
-  | unsaved(Unsaved)
+pub type Notice = done(Deed) | undone(Deed) | unsaved(Unsaved)
 
 pub type App {
   pub readonly books: Books,
@@ -73,8 +70,8 @@ pub fn App.answer_fabric(edit self) {
 
 pub fn App.record_mix(edit self) {
   (recipe, way) = @chosen()
-  @books.record(way) catch why { return @back_to_list(:unsaved(why)) }
-  @back_to_list(:recorded(way.plan.batch, @books.shop.recipes[recipe].name))
+  deed = @books.record(recipe, way) catch why { return @back_to_list(:unsaved(why)) }
+  @back_to_list(:done(deed))
 }
 
 pub fn App.answer_leftover_weight(edit self) {
@@ -84,7 +81,7 @@ pub fn App.answer_leftover_weight(edit self) {
 
 pub fn App.keep_leftover(edit self, weight: Batch) {
   (recipe, _) = @chosen()
-  tub = @books.keep(recipe, weight, @typed) catch e {
+  deed = @books.keep(recipe, weight, @typed) catch e {
     match e {
       Refusal(why) => (@tub_refusal, @is_refused) = (why, true)
       Unsaved(why) => @back_to_list(:unsaved(why))
@@ -93,7 +90,12 @@ pub fn App.keep_leftover(edit self, weight: Batch) {
     return
   }
 
-  @back_to_list(:kept(weight, @books.shop.recipes[recipe].name, @books.shop.tubs[tub].name))
+  @back_to_list(:done(deed))
+}
+
+pub fn App.undo(edit self) {
+  deed = @books.undo() catch why { return @back_to_list(:unsaved(why)) }
+  @back_to_list(:undone(deed))
 }
 
 // Returns the opened recipe and its chosen way.

@@ -89,7 +89,7 @@ test "a mix is named, recorded and saved, and a restart gives the same list" {
   // The line goes at the next key, even one that does nothing else.
   run.press("z")
   var restarted = start()
-  expect run.rows() == restarted.rows()
+  expect run.rows().map(row => row.replace(" u undo", "")) == restarted.rows()
 }
 
 test "a tub that's partly used stays, and an ink that isn't added keeps its cell" {
@@ -149,7 +149,12 @@ test "a change is refused once a file has changed" {
   run.record("Brewery Teal")
   io.save("shop/inks.csv", files().inks.replace("Green,120", "Green,5000"))
   edited = files()
-  if each(true, false) { run.record("Harbor Teal") } else { run.keep("Harbor Teal", "180", "D1") }
+  match each(0..3) {
+    0 => run.record("Harbor Teal")
+    1 => run.keep("Harbor Teal", "180", "D1")
+    else => run.press("u\r")
+  }
+
   expect run.shows("inks.csv has changed. Quit and restart") and files() == edited
 }
 
@@ -160,7 +165,7 @@ test "if tubs.csv can't be saved, it says why, and nothing changes" {
   run.record("Harbor Teal")
   expect run.rows().has("[red] Nothing was saved: shop/tubs.csv: access is denied")
   run.press("z")
-  expect run.rows() == listed and files() == sample_folder
+  expect run.rows() == listed and files() == sample_folder and not run.shows("u undo")
 
   file_details.chmod("shop/tubs.csv", 0o644)
   run.record("Harbor Teal")
@@ -253,4 +258,58 @@ test "a spreadsheet's own habits all stay" {
   var restarted = start()
   restarted.open("Harbor Teal")
   expect restarted.shows(`Big; "blue" (Harbor Teal) 180.0 g`)
+}
+
+test "undo names each change, and goes back to the start of the run" {
+  var run = start()
+  run.record("Harbor Teal")
+  run.press("a500\r")
+  run.keep("Harbor Teal", "180", "D1")
+  run.keep("Harbor Teal", "0.05 kg", "a1")
+  run.press("{erase}d1\r")
+  mixed = after_harbor_teal(sample_folder)
+  expect files().tubs == "{mixed.tubs}D1,Harbor Teal,230.0\n"
+
+  for (name, left) in [
+    (
+      "leftover of 50.0 g of Harbor Teal in D1",
+      Sheets { ..mixed, tubs: "{mixed.tubs}D1,Harbor Teal,180.0\n" },
+    ),
+    ("leftover of 180.0 g of Harbor Teal in D1", mixed),
+    ("mix of 750.0 g of Harbor Teal", sample_folder),
+  ] {
+    expect run.shows("u undo")
+    run.press("u")
+    expect run.shows("The {name}")
+    run.press("\r")
+    expect run.rows().has("[green] Took back the {name}") and files() == left
+  }
+
+  run.press("u")
+  var restarted = start()
+  restarted.press("a500\r")
+  expect run.rows() == restarted.rows() and not run.shows("undo")
+}
+
+test "an undo that's canceled or can't be saved is still there to make" {
+  var run = start()
+  run.record("Harbor Teal")
+  run.press("u{escape}")
+  file_details.chmod("shop/tubs.csv", 0o444)
+  run.press("u\r")
+  expect run.shows("Nothing was saved") and files() == after_harbor_teal(sample_folder)
+  file_details.chmod("shop/tubs.csv", 0o644)
+  run.press("u\r")
+  expect files() == sample_folder
+}
+
+test "at 80 by 24, all of the keys on offer can be read" {
+  var run = start()
+  run.keep("Sky", "3000 kg", "A2")
+  expect run.rows().last() == "enter open m makeable only c color f fabric u undo a amount q quit"
+  run.press("a500\r")
+  run.open("Harbor Teal")
+  expect run.shows(
+    "escape back w use the whole tub (4,892,641.4 g batch) x record mix l keep leftover a amount q quit"
+  )
 }

@@ -5,41 +5,68 @@ import ./sheets { Sheets }
 import ./shop { RecipeId, Shop }
 import ./storage
 
+// A change to the shelf, by the names that the printer knows.
+pub type Deed = mix(weight: Batch, recipe: Text) | leftover(weight: Batch, recipe: Text, tub: Text)
+
+// A change, and the two sheets as they were before it.
+data Entry { deed: Deed, inks: Text, tubs: Text }
+
+// The state is copied at every key, so the large parts are shared.
 pub type Books {
   folder: Path,
   texts: Frozen<Sheets>,  // as they were last read or written
   pub readonly shop: Frozen<Shop>,
+  history: List<Frozen<Entry>> = [],
 }
 
 pub fn Books.new(take folder: Path, take texts: Sheets) -> Books {
   Books { folder, shop: Frozen.of(texts.to_shop()), texts: Frozen.of(texts) }
 }
 
-// The way has to be one that can be made.
-pub fn Books.record(edit self, way: Way) {
+// The way has to be one of this recipe's that can be made.
+pub fn Books.record(edit self, recipe: RecipeId, way: Way) -> Deed {
   var changed = copy @shop.value
   changed.take_out(way.plan, way.tub)
-  @save(changed)
+  deed = Deed.mix(way.plan.batch, changed.recipes[recipe].name)
+  @enter(deed, changed)
+  deed
 }
 
-// Returns the position of the tub that the leftover went in.
-pub fn Books.keep(edit self, recipe: RecipeId, weight: Batch, name: Str) -> Size {
+pub fn Books.keep(edit self, recipe: RecipeId, weight: Batch, name: Str) -> Deed {
   var changed = copy @shop.value
   tub = changed.put_away(recipe, weight, name)
-  @save(changed)
-  tub
+  deed = Deed.leftover(weight, changed.recipes[recipe].name, changed.tubs[tub].name)
+  @enter(deed, changed)
+  deed
 }
 
-// The new shop is read from the new sheets, just as a restart would read it.
-fn Books.save(edit self, changed: Shop) {
-  (texts, read_back) = {
-    texts = @texts.with_stock_of(changed)
-    (texts, texts.to_shop())
-  } catch mistake {
-    panic("the changed sheets can't be read: {mistake.message}")
-  }
+// The change that `undo` would take back.
+pub fn Books.latest(self) -> read Deed? { @history.last()?.deed }
 
-  if read_back != changed { panic("the changed sheets don't say what they should") }
+// There has to be something to take back.
+pub fn Books.undo(edit self) -> Deed {
+  entry = copy @history.last() else panic("there's nothing to undo")
+  texts = Sheets { ..@texts.value, inks: entry.inks, tubs: entry.tubs }
+  @save(texts, read_back(texts))
+  _ = @history.pop()
+  entry.deed
+}
+
+fn Books.enter(edit self, deed: Deed, changed: Shop) {
+  entry = Entry { deed, inks: @texts.inks, tubs: @texts.tubs }
+  texts = @texts.with_stock_of(changed) catch _ { panic("the sheets have been read before") }
+  stocked = read_back(texts)
+  if stocked != changed { panic("the changed sheets don't say what they should") }
+  @save(texts, stocked)
+  @history.push(Frozen.of(entry))
+}
+
+// A changed shop is read from its sheets, just as a restart would read it.
+fn read_back(texts: Sheets) -> Shop {
+  texts.to_shop() catch mistake { panic("the changed sheets can't be read: {mistake.message}") }
+}
+
+fn Books.save(edit self, take texts: Sheets, take stocked: Shop) {
   storage.save(@folder, @texts.value, texts)
-  (@texts, @shop) = (Frozen.of(texts), Frozen.of(read_back))
+  (@texts, @shop) = (Frozen.of(texts), Frozen.of(stocked))
 }

@@ -2,6 +2,7 @@
 import extra/term_ui as ui
 import extra/tui { Run }
 import ./app { App, Notice }
+import ./books { Deed }
 import ./color
 import ./grams { Batch }
 import ./recipe_view
@@ -32,6 +33,9 @@ pub fn show(edit state: App) {
       if state.notice is some(notice) { notice_line(notice) }
       if ui.is_pressed(:char('c'), help: "color") { state.ask(:color) }
       if ui.is_pressed(:char('f'), help: "fabric") { state.ask(:fabric) }
+      if state.books.latest() is not none and ui.is_pressed(:char('u'), help: "undo") {
+        state.ask(:undo)
+      }
     }
 
     if ui.is_pressed(:char('a'), help: "amount") { state.ask(:amount) }
@@ -48,6 +52,7 @@ pub fn show(edit state: App) {
     some(:mix) => mix_dialog(edit state)
     some(:leftover_weight) => leftover_dialog(edit state)
     some(:tub_name(weight)) => tub_dialog(edit state, weight)
+    some(:undo) => undo_dialog(edit state)
     none => {}
   }
 }
@@ -125,10 +130,18 @@ fn reason(stocked: Shop, way: Way) -> Text {
 
 fn notice_line(notice: Notice) {
   match notice {
-    :recorded(weight, recipe) => ui.text("Recorded {grams.show(weight)} of {recipe}", style: good)
-    :kept(weight, recipe, tub) =>
+    :done(:mix(weight, recipe)) => ui.text("Recorded {grams.show(weight)} of {recipe}", style: good)
+    :done(:leftover(weight, recipe, tub)) =>
       ui.text("Kept {grams.show(weight)} of {recipe} in {tub}", style: good)
+    :undone(deed) => ui.text("Took back the {deed_name(deed)}", style: good)
     :unsaved(why) => ui.text(why_unsaved(why), style: bad)
+  }
+}
+
+fn deed_name(deed: Deed) -> Text {
+  match deed {
+    :mix(weight, recipe) => "mix of {grams.show(weight)} of {recipe}"
+    :leftover(weight, recipe, tub) => "leftover of {grams.show(weight)} of {recipe} in {tub}"
   }
 }
 
@@ -242,6 +255,16 @@ fn why_refused(why: Refusal) -> Text {
     :other_recipe(tub, recipe) => "{tub} holds {recipe}"
     :too_heavy(tub) => "{tub} would hold more than 10,000 kg"
   }
+}
+
+fn undo_dialog(edit state: App) {
+  name = deed_name(state.books.latest() else panic("there's nothing to undo"))
+  ui.dialog("undo", "Take this back?", width: :fixed(60), () => {
+    ui.text("The {name}")
+    if ui.is_pressed(:enter, help: "undo") { state.undo() }
+    ui.label("")
+    dialog_keys(edit state)
+  })
 }
 
 // Returns true at Enter. A refusal is shown until the answer is changed.
