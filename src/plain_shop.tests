@@ -5,7 +5,7 @@ import ./color { Difference, Lab }
 import ./sheets { Sheets }
 
 pub data PlainSwatch { recipe: Int, fabric: Text, hex: Text }
-pub data PlainTub { recipe: Int, weight: Int }
+pub data PlainTub { name: Text, recipe: Int, weight: Int }
 
 // Each recipe is its inks and their parts, in the order that they're written.
 pub data PlainShop {
@@ -37,8 +37,12 @@ pub fn random_shop(edit rng: Rng) -> PlainShop {
   }
 
   rng.shuffle(edit made.swatches)
-  for _ in 0..rng.below(5) {
-    made.tubs.push(PlainTub { recipe: rng.below(5), weight: pick(edit rng, [0, 1, 7, 30, 100]) })
+  for at in 0..rng.below(5) {
+    made.tubs.push(PlainTub {
+      name: "Tub{at}",
+      recipe: rng.below(5),
+      weight: pick(edit rng, [0, 1, 7, 30, 100]),
+    })
   }
 
   made
@@ -63,8 +67,8 @@ pub fn PlainShop.to_sheets(self) -> Sheets {
     texts.swatches.add("Mix{swatch.recipe},{swatch.fabric},{swatch.hex}\n")
   }
 
-  for at, tub in @tubs {
-    texts.tubs.add("Tub{at},Mix{tub.recipe},{written(tub.weight)}\n")
+  for tub in @tubs {
+    texts.tubs.add("{tub.name},Mix{tub.recipe},{written(tub.weight)}\n")
   }
 
   texts
@@ -158,4 +162,25 @@ pub fn PlainShop.batch_for_all(self, recipe: Int, tub: PlainTub) -> Int {
   var batch = 1
   while not @fits(recipe, batch, tub.recipe, tub.weight) { batch += 1 }
   batch
+}
+
+pub fn PlainShop.record(edit self, way: PlainWay) {
+  for line in way.lines { @stocks[line.ink] -= line.weight }
+  at = way.tub else return
+  @tubs[at].weight -= way.used
+  if @tubs[at].weight == 0 { _ = @tubs.remove(at) }
+}
+
+// Returns the tub's own name, or none if it holds another recipe.
+pub fn PlainShop.keep(edit self, recipe: Int, weight: Int, name: Str) -> Text? {
+  for edit tub in @tubs {
+    if tub.name.lower_ascii() == name.lower_ascii() {
+      if tub.weight > 0 and tub.recipe != recipe { return none }
+      (tub.recipe, tub.weight) = (recipe, tub.weight + weight)
+      return tub.name
+    }
+  }
+
+  @tubs.push(PlainTub { name, recipe, weight })
+  name
 }

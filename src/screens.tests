@@ -1,10 +1,16 @@
-// Presses random keys in random shops, and compares every screen with what the plain shop says.
+// Presses random keys in random shops, and compares every screen, and the files, with what the
+// plain shop says.
 import random { Rng }
+import system { FakeDisk }
 import extra/term_ui as ui
 import extra/tui
-import ./helpers { app_with, colored_rows }
+import ./helpers { app_with, colored_rows, disk_with }
 import ./plain_shop { PlainShop, PlainSwatch, PlainWay, distance, lab, palette, pick, written }
+import ./sheets { Sheets }
+import ./storage
 import ./view
+
+with Fs, Disk, FileInfo, FileControl = FakeDisk.new()
 
 const up = "\x1b[A"
 const down = "\x1b[B"
@@ -22,6 +28,8 @@ data Model {
   selected: Int = 0,
   opened: PlainSwatch? = none,
   chosen: Int = 0,
+  past: List<(PlainShop, Text)> = [],  // the shop before each change, and that change's name
+  notice: Text? = none,
 }
 
 fn Model.listed(self) -> List<PlainSwatch> {
@@ -36,6 +44,13 @@ fn Model.list_again(edit self, batch: Int, is_filtered: Bool) {
   @selected = @listed().find_where(swatch => swatch.recipe == recipe) else 0
 }
 
+// Goes back to the list after a change to the shelf.
+fn Model.restock(edit self, take stocked: PlainShop, take notice: Text) {
+  recipe = @listed().get(@selected)?.recipe
+  (@stocked, @opened, @notice) = (stocked, none, notice)
+  @selected = @listed().find_where(swatch => swatch.recipe == recipe) else 0
+}
+
 // Chooses a fabric, and returns the keys that do so in its dialog.
 fn Model.choose_fabric(edit self, edit rng: Rng) -> Text {
   at = rng.below(@stocked.fabrics().size)
@@ -45,6 +60,7 @@ fn Model.choose_fabric(edit self, edit rng: Rng) -> Text {
 
 // Takes a random step, and returns its keys.
 fn Model.step(edit self, edit rng: Rng) -> Text {
+  @notice = none
   if @opened is some(swatch) {
     @step_in_recipe(swatch.recipe, edit rng)
   } else {
@@ -52,7 +68,7 @@ fn Model.step(edit self, edit rng: Rng) -> Text {
   }
 }
 
-type ListAction = up | down | open | filter | color | fabric | amount | cancel
+type ListAction = up | down | open | filter | color | fabric | amount | cancel | undo
 
 fn Model.step_in_list(edit self, edit rng: Rng) -> Text {
   match pick(edit rng, ListAction.all) {
@@ -82,10 +98,15 @@ fn Model.step_in_list(edit self, edit rng: Rng) -> Text {
       "a{written(@batch)}\r"
     }
     :cancel => "{pick(edit rng, ["cred", "a77", "f{down}", "f{up}"])}{escape}"
+    :undo => {
+      (before, name) = @past.pop() else return "u"
+      @restock(before, "Took back the {name}")
+      "u\r"
+    }
   }
 }
 
-type RecipeAction = up | down | amount | whole_tub | close
+type RecipeAction = up | down | amount | whole_tub | close | record | keep
 
 fn Model.step_in_recipe(edit self, recipe: Int, edit rng: Rng) -> Text {
   match pick(edit rng, RecipeAction.all) {
@@ -109,7 +130,31 @@ fn Model.step_in_recipe(edit self, recipe: Int, edit rng: Rng) -> Text {
       @opened = none
       escape
     }
+    :record => @record(recipe)
+    :keep =>
+      @keep(recipe, pick(edit rng, batches), pick(edit rng, ["Tub0", "tub1", "TUB2", "Jar", "jar"]))
   }
+}
+
+fn Model.record(edit self, recipe: Int) -> Text {
+  way = @stocked.ways(recipe, @batch)[@chosen]
+  if not way.problems.is_empty() { return "x" }
+  var changed = copy @stocked
+  changed.record(way)
+  what = "{written(@batch)} of Mix{recipe}"
+  @past.push((@stocked, "mix of {what}"))
+  @restock(changed, "Recorded {what}")
+  "x\r"
+}
+
+fn Model.keep(edit self, recipe: Int, weight: Int, name: Str) -> Text {
+  keys = "l{written(weight)}\r{name}\r"
+  var changed = copy @stocked
+  tub = changed.keep(recipe, weight, name) else return "{keys}{escape}"
+  what = "{written(weight)} of Mix{recipe} in {tub}"
+  @past.push((@stocked, "leftover of {what}"))
+  @restock(changed, "Kept {what}")
+  keys
 }
 
 fn Model.scale(edit self, recipe: Int, batch: Int) {
@@ -156,7 +201,7 @@ fn Model.list_rows(self) -> List<Text> {
     supply = if ways.any(way => way.tub is not none and way.problems.is_empty()) {
       "[green] Yes, from a leftover"
     } else if ways[0].tub is some(at) {
-      "{verdict(ways[0])} (using Tub{at})"
+      "{verdict(ways[0])} (using {@stocked.tubs[at].name})"
     } else {
       verdict(ways[0])
     }
@@ -187,7 +232,11 @@ fn Model.color_rows(self, swatch: PlainSwatch) -> List<Text> {
 }
 
 fn Model.start_of(self, way: PlainWay) -> Text {
-  if way.tub is some(at) { "Tub{at} (Mix{@stocked.tubs[at].recipe})" } else { "Base inks alone" }
+  if way.tub is some(at) {
+    "{@stocked.tubs[at].name} (Mix{@stocked.tubs[at].recipe})"
+  } else {
+    "Base inks alone"
+  }
 }
 
 fn Model.way_rows(self, ways: [PlainWay]) -> List<Text> {
@@ -230,11 +279,14 @@ fn Model.weighing_rows(self, way: PlainWay) -> List<Text> {
 fn Model.check(self, frame: tui.Frame) {
   var rows = colored_rows(frame)
   key_help = rows.pop() else panic("the screen is blank")
+  if @notice is some(line) { expect rows.pop() == "[green] {line}" }
+  expect key_help.contains("u undo") == (@opened is none and not @past.is_empty())
   expect rows[0] == "[{@wanted}] {written(@batch)} of {@wanted} on {@fabric}"
   if @opened is some(swatch) {
     ways = @stocked.ways(swatch.recipe, @batch)
     expect rows[1..] == @color_rows(swatch) + @way_rows(ways) + @weighing_rows(ways[@chosen])
     expect ui.highlighted_text(frame).starts_with(@start_of(ways[@chosen]))
+    expect key_help.contains("x record") == ways[@chosen].problems.is_empty()
     match @whole_tub_batch(swatch.recipe) {
       some(batch) => expect key_help.contains("whole tub ({written(batch)} batch)")
       none => expect not key_help.contains("whole tub")
@@ -247,12 +299,19 @@ fn Model.check(self, frame: tui.Frame) {
   }
 }
 
+// The plain shop writes " g" after each weight, and the program doesn't.
+fn without_units(texts: Sheets) -> Sheets {
+  Sheets { ..texts, inks: texts.inks.replace(" g\n", "\n"), tubs: texts.tubs.replace(" g\n", "\n") }
+}
+
 test "every screen shows what the plain shop says" (seed: u64) {
+  run_as_written()
   var rng = random.new(seed)
   stocked = plain_shop.random_shop(edit rng)
+  Fs.files = disk_with(stocked.to_sheets()).files
 
   // The model doesn't wrap, so the window is wide enough for the longest reason.
-  var state = app_with(stocked.to_sheets()), session = ui.Session.new((120, 30))
+  var state = app_with(stocked.to_sheets()), session = ui.Session.new((120, 36))
   var model = Model {
     stocked,
     wanted: pick(edit rng, palette),
@@ -261,12 +320,15 @@ test "every screen shows what the plain shop says" (seed: u64) {
   }
 
   var keys = "{model.wanted}\r{written(model.batch)}\r{model.choose_fabric(edit rng)}"
-  for _ in 0..40 {
+  for _ in 0..60 {
     session.send_keys(keys)
     model.check(session.render((edit provider) => with ui.View = edit provider {
       view.show(edit state)
     }))
 
+    saved = storage.load("shop")
+    expect without_units(saved) == without_units(model.stocked.to_sheets())
+    if model.past.is_empty() { expect saved == stocked.to_sheets() }
     keys = model.step(edit rng)
   }
 }
