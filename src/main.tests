@@ -53,3 +53,17 @@ test "a missing sheet is reported" {
   expect main() == 1 and Log.lines.any(line => line.contains("shop/tubs.csv"))
   expect Stdout.out.is_empty()
 }
+
+test "a save that can be neither finished nor taken back is reported" {
+  run_as_written()
+  replacements =
+    ["inks", "tubs"].map(name => `{"sheet":"NAME","before":"a","after":"b"}`.replace("NAME", name))
+  Fs.files["shop/.inkfinder-saving.json"] =
+    concat([`{"replacements":[`, replacements.join(","), "]}"])
+  Fs.files["shop/.inkfinder-inks-before.csv"] = copy "a".bytes
+  expect main() == 1 and Stdout.out.is_empty()
+  expect Log.lines.any(
+    line => line.contains("reached inks.csv but not tubs.csv")
+      and line.contains("delete .inkfinder-saving.json")
+  )
+}

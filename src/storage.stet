@@ -8,8 +8,9 @@ import io
 import json { Json }
 import ./sheets { Sheet, Sheets }
 
-// Why there was no save. After `not_taken_back`, the files may have some of the change.
-pub type Unsaved = changed(Sheet) | failed(io.Error) | not_taken_back
+// Why there was no save. After `not_taken_back`, the files may have the change, now or after a
+// power cut.
+pub type Unsaved = changed(Sheet) | failed(io.Error) | not_taken_back(io.Error)
 
 // A save was cut short between two files, and both have been edited since. So finishing it or
 // taking it back would lose an edit.
@@ -112,7 +113,6 @@ fn Change.version_to_keep(self, folder: Path) -> Version {
 
 fn Change.settle(self, version: Version, folder: Path) {
   @switch_to(version, folder)
-  @sync(folder)
   clear(folder)
 }
 
@@ -121,26 +121,31 @@ fn Change.make(self, folder: Path) {
   {
     for replacement in @replacements { replacement.stage(folder) }
     io.save(journal(folder), json.encode(self))
-    @switch_to(:after, folder)
-    @sync(folder)
   } catch e {
+    try_to_clear(folder)
+    fail e
+  }
+
+  @switch_to(:after, folder) catch e {
     as_cleanup(() => @take_back(folder))
     fail e
   }
 
-  // The change has been saved, and the next save clears anything that this leaves.
-  clear(folder) catch _ {}
+  try_to_clear(folder)
 }
 
 fn Change.take_back(self, folder: Path) {
-  @switch_to(:before, folder) catch _ { fail Unsaved.not_taken_back }
+  @switch_to(:before, folder) catch e {
+    fail Unsaved.not_taken_back(match e {
+      io.Error(reason) => reason
+      Unsaved(_) => io.error(folder, :changed)
+    })
+  }
 
-  {
-    @sync(folder)
-    clear(folder)
-  } catch _ {}
+  try_to_clear(folder)
 }
 
+// Once this returns, every file has that version, even after a power cut.
 fn Change.switch_to(self, version: Version, folder: Path) {
   for replacement in @replacements {
     found = replacement.look(folder)
@@ -151,9 +156,7 @@ fn Change.switch_to(self, version: Version, folder: Path) {
       fail io.error(file, e.reason)
     }
   }
-}
 
-fn Change.sync(self, folder: Path) {
   for replacement in @replacements { io.sync_parent(real_file(folder, replacement.sheet)) }
 }
 
@@ -202,4 +205,9 @@ fn clear(folder: Path) {
   for sheet in Sheet.all {
     for version in Version.all { io.remove(spare(folder, sheet, version), durable: false) }
   }
+}
+
+// The files agree by now, and the next save clears whatever this leaves.
+fn try_to_clear(folder: Path) {
+  as_cleanup(() => clear(folder)) catch _ {}
 }

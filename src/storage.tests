@@ -94,6 +94,16 @@ test "the files are put back even if syncs go on failing" {
   expect load("shop") == if is_saved { mixed } else { sample }
 }
 
+test "a save isn't said to have been taken back if a power cut could bring it back" {
+  run_as_written()
+  Fs.syncs_before_failure = each(0..20)
+  save("shop", sample, mixed) catch why {
+    Fs.syncs_before_failure = none
+    Fs.restart(each(0..10))
+    expect why is :not_taken_back(_) or load("shop") == sample
+  }
+}
+
 test "of two copies that save at once, one is saved and the other is told of the change" {
   other = Sheets { ..sample, tubs: "{sample.tubs}\nNew tub,Sky,5.0" }
   outcomes = simulate(only: [], () => tasks.map([mixed, other], wanted => {

@@ -150,8 +150,8 @@ fn why_unsaved(why: Unsaved) -> Text {
     :changed(sheet) =>
       "Nothing was saved, since {sheet.file()} has changed. Quit and restart to read it."
     :failed(reason) => "Nothing was saved: {reason.unquoted()}"
-    :not_taken_back =>
-      "The save failed, and so did taking it back. Quit and restart to see if it was made."
+    :not_taken_back(reason) =>
+      "The save failed, and so did taking it back: {reason.unquoted()}. Quit and restart."
   }
 }
 

@@ -1,5 +1,6 @@
 // Searches a shop that's far larger than a real one, for the largest amount. Nothing can be made,
-// so every tub is tried for every recipe.
+// so every tub is tried for every recipe. Then keeps the largest leftover, mixes all of it, and
+// takes both back.
 import io
 import ./driver
 
@@ -30,5 +31,10 @@ fn main() {
     ("", "(using T"),
     ("\r", "34 of 1,000 leftover tubs"),
     ("", "Weigh out 10,000,000.0 g"),
+    ("l10000kg\rVat\r", "Kept 10,000,000.0 g"),
+    ("\rx\r", "Recorded 10,000,000.0 g"),
+    ("u\r", "Took back the mix"),
+    ("u\r", "Took back the leftover"),
   ])
+  if io.read_text("shop/tubs.csv") != tubs { panic("undo didn't put the tubs back") }
 }
