@@ -69,6 +69,8 @@ pub fn App.answer_fabric(edit self) {
 }
 
 pub fn App.record_mix(edit self) {
+  claim if (old self).is_up_to_date() { @is_up_to_date() }
+
   (recipe, way) = @chosen()
   deed = @books.record(recipe, way) catch why { return @back_to_list(:unsaved(why)) }
   @back_to_list(:done(deed))
@@ -80,6 +82,8 @@ pub fn App.answer_leftover_weight(edit self) {
 }
 
 pub fn App.keep_leftover(edit self, weight: Batch) {
+  claim if (old self).is_up_to_date() { @is_up_to_date() }
+
   (recipe, _) = @chosen()
   deed = @books.keep(recipe, weight, @typed) catch e {
     match e {
@@ -94,6 +98,8 @@ pub fn App.keep_leftover(edit self, weight: Batch) {
 }
 
 pub fn App.undo(edit self) {
+  claim if (old self).is_up_to_date() { @is_up_to_date() }
+
   deed = @books.undo() catch why { return @back_to_list(:unsaved(why)) }
   @back_to_list(:undone(deed))
 }
@@ -102,6 +108,11 @@ pub fn App.undo(edit self) {
 pub fn App.chosen(self) -> (RecipeId, Way) {
   open = @search?.opened else panic("no recipe is open")
   (open.found.swatch.recipe, open.ways[open.chosen])
+}
+
+// Whether the search is of the shop as it was last saved.
+spec fn App.is_up_to_date(self) -> Bool {
+  if @search is some(current) { identical(current.shop.value, @books.shop.value) }
 }
 
 fn App.back_to_list(edit self, take notice: Notice) {
@@ -114,6 +125,8 @@ fn App.refuse(edit self) { @is_refused = true }
 // Asks the next question, or searches if there's none left. The fabric is always asked for, since
 // a default could pass off results on white as results on black.
 fn App.go_on(edit self) {
+  claim if (old self).is_up_to_date() { @is_up_to_date() }
+
   wanted = @wanted else return @ask(:color)
   batch = @search?.job.batch else @batch else return @ask(:amount)
   fabric = @fabric else return @ask(:fabric)

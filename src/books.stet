@@ -18,6 +18,8 @@ pub type Books {
   pub readonly shop: Frozen<Shop>,
   history: List<Frozen<Entry>> = [],
 }
+  // The shop is the one that a restart would read from those texts.
+  claim @texts.value.to_shop() returns stocked and identical(@shop.value, stocked)
 
 pub fn Books.new(take folder: Path, take texts: Sheets) -> Books {
   Books { folder, shop: Frozen.of(texts.to_shop()), texts: Frozen.of(texts) }
@@ -25,6 +27,13 @@ pub fn Books.new(take folder: Path, take texts: Sheets) -> Books {
 
 // The way has to be one of this recipe's that can be made.
 pub fn Books.record(edit self, recipe: RecipeId, way: Way) -> Deed {
+  claim if fails { identical(self, old self) }
+  claim if succeeds {
+    shop.is_after_mix(@shop.value, (old @shop).value, way.plan, way.tub)
+  }
+
+  claim if succeeds { @can_go_back_to(old self) }
+
   var changed = copy @shop.value
   changed.take_out(way.plan, way.tub)
   deed = Deed.mix(way.plan.batch, changed.recipes[recipe].name)
@@ -33,6 +42,9 @@ pub fn Books.record(edit self, recipe: RecipeId, way: Way) -> Deed {
 }
 
 pub fn Books.keep(edit self, recipe: RecipeId, weight: Batch, name: Str) -> Deed {
+  claim if fails { identical(self, old self) }
+  claim if succeeds { @can_go_back_to(old self) }
+
   var changed = copy @shop.value
   tub = changed.put_away(recipe, weight, name)
   deed = Deed.leftover(weight, changed.recipes[recipe].name, changed.tubs[tub].name)
@@ -40,13 +52,28 @@ pub fn Books.keep(edit self, recipe: RecipeId, weight: Batch, name: Str) -> Deed
   deed
 }
 
+// Whether the history is that of `earlier` and one entry more, which has all that has changed of
+// its texts.
+spec fn Books.can_go_back_to(self, earlier: Books) -> Bool {
+  @history.last() is some(entry)
+    and identical(@history[..@history.size - 1], earlier.history[..])
+    and @texts_before(entry.value) == earlier.texts.value
+}
+
+fn Books.texts_before(self, entry: Entry) -> Sheets {
+  Sheets { ..@texts.value, inks: entry.inks, tubs: entry.tubs }
+}
+
 // The change that `undo` would take back.
 pub fn Books.latest(self) -> read Deed? { @history.last()?.deed }
 
 // There has to be something to take back.
 pub fn Books.undo(edit self) -> Deed {
+  claim if fails { identical(self, old self) }
+  claim if succeeds { (old self).can_go_back_to(self) }
+
   entry = copy @history.last() else panic("there's nothing to undo")
-  texts = Sheets { ..@texts.value, inks: entry.inks, tubs: entry.tubs }
+  texts = @texts_before(entry.value)
   @save(texts, read_back(texts))
   _ = @history.pop()
   entry.deed
@@ -67,6 +94,8 @@ fn read_back(texts: Sheets) -> Shop {
 }
 
 fn Books.save(edit self, take texts: Sheets, take stocked: Shop) {
+  proved require texts.to_shop() returns read and identical(stocked, read)
+
   storage.save(@folder, @texts.value, texts)
   (@texts, @shop) = (Frozen.of(texts), Frozen.of(stocked))
 }

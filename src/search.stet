@@ -169,6 +169,9 @@ pub fn Search.toggle_makeable_only(edit self) {
 
 // Goes back to the list, for a shop whose stock may have changed.
 pub fn Search.restock(edit self, take stocked: Frozen<Shop>) {
+  claim identical(@shop.value, stocked.value) and @opened is none
+  claim identical(@job, old @job) and @is_makeable_only == old @is_makeable_only
+
   listings = list(stocked.value, @job, @is_makeable_only)
   @selected = @place_in(listings)
   (@shop, @listings, @opened) = (stocked, Frozen.of(listings), none)

@@ -187,6 +187,13 @@ pub spec fn is_sound(way: Way, stocked: Shop, recipe: Formula, batch: Batch) -> 
     and way.obstacles.is_empty() == can_be_made(way.plan, stocked.inks)
 }
 
+// A way that can be made never takes more of an ink or of its tub than there is.
+pub proof fn there_is_enough(way: Way, stocked: Shop, recipe: Formula, batch: Batch) {
+  require is_sound(way, stocked, recipe, batch) and way.obstacles.is_empty()
+  claim every id, ink in stocked.inks { shop.added_of(id, way.plan.additions) <= ink.stock.units }
+  claim if way.tub is some(at) { way.plan.from_leftover <= stocked.tubs[at].leftover.weight }
+}
+
 // Whether a recipe can be made. If it can't, this has the first of its ways.
 pub type Supply = with_leftover | fresh | blocked(Way)
 

@@ -3,7 +3,7 @@ import unicode
 import ./color { Difference, Lab }
 import ./formula { Formula }
 import ./grams { Batch, Grams }
-import ./mix { Ink, Leftover, Mix }
+import ./mix { Addition, Ink, Leftover, Mix }
 
 pub data Recipe { name: Text, formula: Formula }
 
@@ -43,11 +43,68 @@ pub fn Shop.new(
 // Takes a mix's weights from the shelf, and from the tub that it starts from. They have to be
 // there.
 pub fn Shop.take_out(edit self, plan: Mix, tub: Size?) {
-  for addition in plan.additions { @inks[addition.ink].stock -= addition.weight }
+  claim is_after_mix(self, old self, plan, tub)
+  claim identical(@recipes, old @recipes) and identical(@swatches, old @swatches)
+
+  // The shop is lighter by just the batch.
+  claim if tub is not none or plan.from_leftover == 0 {
+    @total_weight() == (old self).total_weight() - plan.batch.units
+  }
+
+  for at, addition in plan.additions {
+    invariant @inks.size == (old @inks).size and every id, ink in @inks {
+      ink.name == (old @inks)[id].name
+        and ink.stock.units == (old @inks)[id].stock.units - added_of(id, plan.additions[..at])
+    }
+
+    invariant @inks.sum(ink => ink.stock.units)
+      == (old @inks).sum(ink => ink.stock.units)
+        - plan.additions[..at].sum(done => done.weight.units)
+
+    @inks[addition.ink].stock -= addition.weight
+  }
+
   if tub is some(at) {
     @tubs[at].leftover.weight -= plan.from_leftover
     if @tubs[at].leftover.weight == 0 { _ = @tubs.remove(at) }
   }
+}
+
+// Whether each ink has gone down by what the mix adds of it, and its tub by what it uses. That tub
+// is gone if it's used up, and the others are as they were.
+pub spec fn is_after_mix(after: Shop, before: Shop, plan: Mix, tub: Size?) -> Bool {
+  has_inks = after.inks.size == before.inks.size and every id, ink in after.inks {
+    ink.name == before.inks[id].name
+      and ink.stock.units == before.inks[id].stock.units - added_of(id, plan.additions)
+  }
+
+  has_inks and match tub {
+    none => after.tubs == before.tubs
+    some(at) => before.tubs.get(at) is some(used)
+      and if used.leftover.weight == plan.from_leftover {
+        after.tubs == before.tubs[..at] + before.tubs[at + 1..]
+      } else {
+        after.tubs.size == before.tubs.size and every i, left in after.tubs {
+          if i == at {
+            left.name == used.name
+              and left.recipe == used.recipe
+              and left.leftover.weight.units
+                == used.leftover.weight.units - plan.from_leftover.units
+          } else {
+            left == before.tubs[i]
+          }
+        }
+      }
+  }
+}
+
+// In tenths of a gram, as is the total below.
+pub spec fn added_of(ink: Int, additions: [Addition]) -> Int {
+  additions.sum(addition => if addition.ink == ink { addition.weight.units } else { 0 })
+}
+
+pub spec fn Shop.total_weight(self) -> Int {
+  @inks.sum(ink => ink.stock.units) + @tubs.sum(tub => tub.leftover.weight.units)
 }
 
 // Why a leftover can't go in the tub that was named.
@@ -55,6 +112,27 @@ pub type Refusal = blank_name | other_recipe(tub: Text, recipe: Text) | too_heav
 
 // Puts a leftover in the tub with this name, or in a new one, and returns that tub's position.
 pub fn Shop.put_away(edit self, recipe: RecipeId, weight: Batch, typed: Str) -> Size {
+  claim identical(self, Shop { ..old self, tubs: @tubs })
+  claim if fails { @tubs == old @tubs }
+
+  // One tub is heavier by just the leftover, and the others are as they were.
+  claim if succeeds {
+    @tubs.get(result) is some(tub)
+      and tub.recipe == recipe
+      and tub.leftover.weight.units
+        == ((old @tubs).get(result)?.leftover.weight.units else 0) + weight.units
+      and @tubs.size == max((old @tubs).size, result + 1)
+      and result <= (old @tubs).size
+      and every at, other in old @tubs { at == result or @tubs[at] == other }
+  }
+
+  // Ink that was in a tub is never passed off as another recipe.
+  claim every at, tub in old @tubs {
+    @tubs.get(at) is some(now)
+      and now.name == tub.name
+      and (now.recipe == tub.recipe or tub.leftover.weight == 0)
+  }
+
   name = unicode.trim(typed)
   if name.is_empty() { fail Refusal.blank_name }
   formula = @recipes[recipe].formula
