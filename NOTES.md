@@ -17,7 +17,7 @@
 11. Saving never loses anything else that I've put in my files. Only the cells and rows that a change is about may change, and nothing is saved if any of the four files differs from what the program last read or wrote.
 12. A change is saved whole or not at all, even if the save fails or the program is killed.
 13. Undo leaves the files byte for byte as they were before that change.
-14. Browsing writes nothing, and works in a read-only folder.
+14. Browsing writes nothing, and works in a read-only folder. A start writes only to settle a save that was cut short.
 
 ## Other rules
 - The fabric is always asked for, and never assumed. A recipe with no swatch on that fabric isn't listed.
