@@ -40,6 +40,7 @@
 - A changed weight is written in grams with one decimal, as 2585.0. A new row is blank in my other columns, and has its name as I typed it, even one such as =A1 that a spreadsheet takes for a formula. A file with no line break at its end still has none, unless a blank row needs it.
 - A save keeps hidden files, whose names begin with .inkfinder-, in the folder while it works. If it's cut short between the two sheets, the next start or save takes it back, or finishes it if the sheet that it reached has been edited since. If both have been, the program exits with 1, and says which one lacks the change.
 - If the disk fails again while a failed save is being taken back, it says so, and tells me to restart. That start has all of the change or none.
+- A save waits up to 5 seconds for another copy's to finish, and otherwise fails as busy.
 - A file that's read-only isn't replaced, even if its folder can be written.
 - Escape cancels a question, or quits if there hasn't been a search yet.
 - A tub holds its recipe as recipes.csv has it now. So a changed or one-off mix needs a recipe name of its own, though it needs no swatch.

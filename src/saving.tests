@@ -1,7 +1,10 @@
 // These tests run copies of the real main on a simulated machine, which can kill them, cut the
 // power or fail the disk while they save.
+import sim
 import extra/tui
-import server/scenarios { HostProcess, becomes_true, read_file, start_command, wait, write_file }
+import server/scenarios {
+  HostProcess, becomes_true, read_file, start_command, wait, wait_for, write_file,
+}
 import ./helpers { sample }
 import ./main
 import ./sheets { Sheet, Sheets }
@@ -41,10 +44,13 @@ test "when two copies record at once, one is saved and the other is told to rest
     with scenarios {
   scenarios.run(main.main, autostart: false, () => {
     write_shop()
+
+    // storage.tests has the case of a save that's held up for longer than the other will wait.
+    sim.set_max_delay(20ms)
     copies = [about_to_record(), about_to_record()]
     simulate(only: [], () => {
       for running in copies { running.type_text("\r") }
-      wait(4s)
+      wait_for(1m, () => copies.all(running => not screen(running).contains("Record this mix?")))
     })
 
     expect copies.count(running => screen(running).contains("Recorded 500.0 g of Harbor")) == 1

@@ -104,6 +104,13 @@ test "a save isn't said to have been taken back if a power cut could bring it ba
   }
 }
 
+test "while another copy is stuck in a save, a start still works, and a save gives up" {
+  run_as_written()
+  _lock = io.lock("shop/")
+  expect save("shop", sample, mixed) fails Unsaved.failed(io.Error { reason: :busy, .. })
+  expect load("shop") == sample and has_only_the_sheets()
+}
+
 test "of two copies that save at once, one is saved and the other is told of the change" {
   other = Sheets { ..sample, tubs: "{sample.tubs}\nNew tub,Sky,5.0" }
   outcomes = simulate(only: [], () => tasks.map([mixed, other], wanted => {
