@@ -1,7 +1,7 @@
 # Notes
 
 ## Open questions about the spec
-- Should a used-up tub's row go even if I've written a note in it? It does for now, since the row is that tub's. Undo brings it back, but only in the same run.
+- Should `u` still take back an earlier mix or leftover once `r` has read a change? It doesn't for now, just as after a restart. Undo puts whole sheets back (rule 13), so it would wipe out the delivery that I'd just entered (rule 11).
 
 ## Rules that must always hold
 1. A leftover is suggested only if adding ink to it reaches the recipe. I'm never asked to take an ink out, or to use more than the tub holds.
@@ -17,7 +17,9 @@
 11. Saving never loses anything else that I've put in my files. Only the cells and rows that a change is about may change, and nothing is saved if any of the four files differs from what the program last read or wrote.
 12. A change is saved whole or not at all, even if the save fails or the program is killed.
 13. Undo leaves the files byte for byte as they were before that change.
-14. Browsing writes nothing, and works in a read-only folder. A start writes only to settle a save that was cut short.
+14. Browsing writes nothing, and works in a read-only folder. A start or `r` writes only to settle a save that was cut short.
+15. After `r` has read the files, I see the same answers that a restart would give for that job.
+16. If `r` can't read all four files, it takes nothing from any of them.
 
 ## Other rules
 - The fabric is always asked for, and never assumed. A recipe with no swatch on that fabric isn't listed.
@@ -30,15 +32,19 @@
 - A reason names the first of the recipe's inks that's in the way, and counts the rest. In the list, it ends with the name of the way's tub if it has one, as in "(using A3)".
 - A new amount keeps the same recipe open, even if `m` now hides it, and the same tub chosen if it still fits. The list stays on its recipe if that's still listed. Otherwise, or after a new color or fabric, it goes to the closest.
 - A long name or reason wraps onto more rows. From 80 columns up, only a panel's title is ever cut short.
-- `x` is offered only if the chosen way can be made. An ink that runs out stays listed, at 0, and a tub that's used up is removed. The batch doesn't become a tub.
+- `x` is offered only if the chosen way can be made. An ink that runs out stays listed, at 0, and a used-up tub's row goes whole, with any note in it. The batch doesn't become a tub.
 - A leftover changes no base ink. A new name makes a new tub, after the others. Spaces around a name are dropped, and a blank one is refused.
 - A leftover is added to a tub that holds its recipe, unless that would pass 10,000 kg. A tub of another recipe is refused, unless it has 0 g, and then it takes this recipe. A tub keeps the spelling of its name.
 - A refusal says why, and the answer stays to be corrected. Escape at either of a leftover's questions cancels it all.
-- `u` is offered only when this run has a mix or a leftover to take back.
+- `u` is offered only when this run has a mix or a leftover to take back. Once `r` reads a change in any file, the earlier ones can't be taken back, and a second line says so if there were any. An `r` that finds no change, or is refused, leaves them.
 - A mix, a leftover or an undo returns to the list, with a line that says what was done, or why it wasn't saved, until the next key. The job and `m` stay. The list stays on its recipe if that's still listed, and otherwise goes to the closest.
+- `r` is always offered in the list, even an empty one, and nowhere else. It asks nothing, and reads the files by the rules of a start. The job and `m` stay. The list stays on the recipe of the same name if that's still listed, and otherwise goes to the closest.
+- After `r`, a line says until the next key which files had changed, in the order inks, recipes, swatches, tubs, or that none had, or the reason that a start would give for refusing them. A file has changed if any byte differs from what the program last took in or wrote.
+- After `r`, my fabric is spelled as swatches.csv has it, and `f` offers the fabrics that it has now. If nothing is measured on mine any more, it stays the job's fabric, and the list is empty and says so, with or without `m`.
+- A save that's refused because a file has changed names the file, and tells me to press `r`.
 - At 80 by 24, all of the keys on offer can be read.
 - A changed weight is written in grams with one decimal, as 2585.0. A new row is blank in my other columns, and has its name as I typed it, even one such as =A1 that a spreadsheet takes for a formula. A file with no line break at its end still has none, unless a blank row needs it.
-- A save keeps hidden files, whose names begin with .inkfinder-, in the folder while it works. If it's cut short between the two sheets, the next start or save takes it back, or finishes it if the sheet that it reached has been edited since. If both have been, the program exits with 1, and says which one lacks the change.
+- A save keeps hidden files, whose names begin with .inkfinder-, in the folder while it works. If it's cut short between the two sheets, the next start, `r` or save takes it back, or finishes it if the sheet that it reached has been edited since. If both have been, the files are refused, and it says which one lacks the change.
 - If the disk fails again while a failed save is being taken back, it says so, and tells me to restart. That start has all of the change or none.
 - A save waits up to 5 seconds for another copy's to finish, and otherwise fails as busy.
 - A file that's read-only isn't replaced, even if its folder can be written.
@@ -47,4 +53,4 @@
 - ΔE is shown to one decimal, and that number is called a match below 1.0, close below 3.0, near below 10.0, and otherwise far. The list's order goes by the unrounded ΔE, and ties keep the order of swatches.csv.
 - In L\*a\*b\*, L is from 0 to 100, and a and b are from -128 to 127. Each is shown to one decimal, with no sign on 0.0. Short hex such as #185 is refused, since it may be a Pantone number.
 - Names and headings match whatever their case. Other columns and blank rows are ignored, but any other row needs a cell for each heading. Cells may be separated by commas, semicolons or tabs.
-- The program exits with 1 and shows nothing if a file is missing, a cell is blank or invalid, a name is unknown, anything is given twice, or there are no swatches at all.
+- A start that refuses the files exits with 1 and shows nothing. It does so if a file is missing, a cell is blank or invalid, a name is unknown, anything is given twice, or there are no swatches at all.
