@@ -1,12 +1,30 @@
 // The shop as its files have it. Every change goes through here, and is saved before it's shown.
+import io
+import system
 import ./grams { Batch }
 import ./shelf { Way }
-import ./sheets { Sheets }
+import ./sheets { Mistake, Sheets }
 import ./shop { RecipeId, Shop }
-import ./storage
+import ./storage { HalfSaved }
 
 // A change to the shelf, by the names that the printer knows.
 pub type Deed = mix(weight: Batch, recipe: Text) | leftover(weight: Batch, recipe: Text, tub: Text)
+
+// Why the files are refused.
+pub type Unread = failed(io.Error) | half_saved(HalfSaved) | mistake(Mistake)
+
+pub Unread is Shown {
+  fn text(self) -> LogLine {
+    match self {
+      :failed(reason) => "{reason}"
+      :half_saved(half) => system.unquoted_line(
+        "a save that was cut short reached {half.has_it.file()} but not {half.lacks_it.file()}, and both have been edited since. Make them agree, and then delete {storage.journal_name} from their folder."
+      )
+      :mistake(found) =>
+        system.unquoted_line("{found.sheet.file()}, row {found.row}: {found.message}")
+    }
+  }
+}
 
 // A change, and the two sheets as they were before it.
 data Entry { deed: Deed, inks: Text, tubs: Text }
@@ -23,6 +41,16 @@ pub type Books {
 
 pub fn Books.new(take folder: Path, take texts: Sheets) -> Books {
   Books { folder, shop: Frozen.of(texts.to_shop()), texts: Frozen.of(texts) }
+}
+
+pub fn Books.load(folder: Path) -> Books {
+  Books.new(folder, storage.load(folder)) catch e {
+    fail match e {
+      io.Error(reason) => Unread.failed(reason)
+      HalfSaved(half) => Unread.half_saved(half)
+      Mistake(found) => Unread.mistake(found)
+    }
+  }
 }
 
 // The way has to be one of this recipe's that can be made.

@@ -4,13 +4,10 @@
 import cli
 import io
 import screen_io { ScreenIo }
-import system
 import terminal
 import extra/term_ui as ui
 import ./app { App }
 import ./books { Books }
-import ./sheets { Mistake }
-import ./storage { HalfSaved }
 import ./view
 
 // Finds the closest past ink mixes for a color. FOLDER holds inks.csv, recipes.csv, swatches.csv
@@ -37,22 +34,7 @@ fn run_on_screen(edit app: App) -> ui.Ending {
 
 fn main() -> u8 {
   options = cli.read<Options>("inkfinder") catch e { return cli.report(e) }
-  folder = options.folder.path()
-  loaded = Books.new(folder, storage.load(folder)) catch e {
-    return match e {
-      io.Error(reason) => io.report(1, "inkfinder: {reason}")
-      HalfSaved(half) => {
-        (has_it, lacks_it) = (half.has_it.file(), half.lacks_it.file())
-        problem = "a save that was cut short reached {has_it} but not {lacks_it}, and both have been edited since. Make them agree, and then delete {storage.journal_name} from their folder."
-        io.report(1, "inkfinder: {system.unquoted_line(problem)}")
-      }
-      Mistake(mistake) => {
-        problem = "{mistake.sheet.file()}, row {mistake.row}: {mistake.message}"
-        io.report(1, "inkfinder: {system.unquoted_line(problem)}")
-      }
-    }
-  }
-
+  loaded = Books.load(options.folder.path()) catch why { return io.report(1, "inkfinder: {why}") }
   var app = App.new(loaded)
   ending = run_on_screen(edit app) catch e {
     return io.report(1, "inkfinder: can't use the terminal: {e}")
