@@ -3,7 +3,7 @@ import ./color { Lab }
 import ./grams { Batch }
 import ./mix
 import ./shelf { Supply, Way }
-import ./shop { Match, Recipe, Shop, Swatch }
+import ./shop { Match, Recipe, RecipeId, Shop, Swatch }
 
 // `name` is the color as it was typed.
 pub data Wanted { name: Text, color: Lab }
@@ -177,6 +177,20 @@ pub fn Search.restock(edit self, take stocked: Frozen<Shop>) {
   (@shop, @listings, @opened) = (stocked, Frozen.of(listings), none)
 }
 
+// Lists the same job in a shop that's been edited. Its recipes may have moved, and its names may be
+// spelled in another case.
+pub fn Search.move_to(edit self, take edited: Frozen<Shop>) {
+  recipe = @selected_recipe_in(edited.value)
+  fabric = edited.find_fabric(@job.fabric) else @job.fabric
+  self = Search.new(edited, Job { ..@job, fabric }, @is_makeable_only)
+  @selected = place_of(recipe, @listings.value)
+}
+
+fn Search.selected_recipe_in(self, edited: Shop) -> RecipeId? {
+  listing = try @listings.value.get(@selected)
+  edited.find_recipe(@recipe_of(listing.found.swatch).name)
+}
+
 fn Search.list_again(edit self, batch: Batch, is_makeable_only: Bool) {
   proved require @opened is none or batch == @job.batch
 
@@ -187,8 +201,11 @@ fn Search.list_again(edit self, batch: Batch, is_makeable_only: Bool) {
   @listings = Frozen.of(listings)
 }
 
-// The same recipe stays selected in a new list if it's still listed. Otherwise the closest one is.
 fn Search.place_in(self, listings: [Listing]) -> Size {
-  recipe = @listings.value.get(@selected)?.found.swatch.recipe
+  place_of(@listings.value.get(@selected)?.found.swatch.recipe, listings)
+}
+
+// The same recipe stays selected in a new list if it's still listed. Otherwise the closest one is.
+fn place_of(recipe: RecipeId?, listings: [Listing]) -> Size {
   listings.find_where(listing => listing.found.swatch.recipe == recipe) else 0
 }

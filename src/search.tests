@@ -1,4 +1,5 @@
 import ./helpers { sample }
+import ./sheets { Sheets }
 
 fn teal_on(fabric: Str, batch: Batch) -> Search {
   wanted = Wanted { name: "teal", color: color.parse_wanted("teal") else panic("that's a color") }
@@ -52,4 +53,45 @@ test "the batch for a whole tub is the opened recipe's, and not the selected one
   search.open_selected()
   search.set_batch(600)
   expect search.names() == ["Sky", "Rose"] and search.batch_for_whole_tub() == 666.7
+}
+
+fn Search.read(edit self, texts: Sheets) { @move_to(Frozen.of(texts.to_shop())) }
+
+test "in an edited shop, the recipe of the same name stays selected, whatever its case or row" {
+  var search = teal_on("Black", 500)
+  search.selected = 2
+  search.read(Sheets {
+    ..sample,
+    recipes: sample.recipes.replace("parts\n", "parts\nPool,Blue,1\n").replace("Sky", "SKY"),
+    swatches: "{sample.swatches}\nPool,Black,#008080",
+  })
+
+  expect search.names() == ["Pool", "Lagoon", "Harbor", "SKY", "Rose"] and search.selected == 3
+}
+
+test "the closest is selected if an edit renames the recipe, drops its swatch or makes m hide it" {
+  var search = teal_on("Black", 500)
+  search.toggle_makeable_only()
+  search.selected = 2
+  expect search.names() == ["Harbor", "Sky", "Rose"]
+  search.read(match each(0..3) {
+    0 => Sheets {
+      ..sample,
+      recipes: sample.recipes.replace("Rose", "Blush"),
+      swatches: sample.swatches.replace("Rose", "Blush"),
+      tubs: sample.tubs.replace("Rose", "Blush"),
+    }
+    1 => Sheets { ..sample, swatches: sample.swatches.replace("Rose,Black", "Rose,White") }
+    else => Sheets { ..sample, inks: sample.inks.replace("Red,1000", "Red,0") }
+  })
+
+  expect search.selected == 0 and search.names()[0] == "Harbor" and search.is_makeable_only
+}
+
+test "the fabric matches whatever its case, and no other takes its place" {
+  var search = teal_on("Black", 500)
+  search.read(Sheets { ..sample, swatches: sample.swatches.replace("Black", "Black mesh") })
+  expect search.job.fabric == "Black" and search.names().is_empty()
+  search.read(Sheets { ..sample, swatches: sample.swatches.replace("Black", "BLACK") })
+  expect search.job.fabric == "BLACK" and search.names() == ["Lagoon", "Harbor", "Sky", "Rose"]
 }

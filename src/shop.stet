@@ -156,6 +156,17 @@ fn Shop.find_tub(self, name: Str) -> Size? {
   @tubs.find_where(tub => unicode.name_key(tub.name) == key)
 }
 
+pub fn Shop.find_recipe(self, name: Str) -> RecipeId? {
+  key = unicode.name_key(name)
+  @recipes.find_where(recipe => unicode.name_key(recipe.name) == key)
+}
+
+// Returns the shop's own spelling of a fabric, or none if nothing was measured on it.
+pub fn Shop.find_fabric(self, name: Str) -> Text? {
+  key = unicode.name_key(name)
+  @swatches.first_where(swatch => unicode.name_key(swatch.fabric) == key)?.fabric
+}
+
 pub data Match { swatch: Swatch, difference: Difference }
 
 // Returns each fabric and how many recipes were measured on it, in the order that they first
