@@ -1,17 +1,23 @@
 // The state of the interface: the questions that describe a job, the search that follows them, and
 // the changes to the shelf.
-import ./books { Books, Deed }
+import ./books { Books, Deed, Unread }
 import ./color
 import ./grams { Batch }
 import ./search { Job, Search, Wanted }
+import ./sheets { Sheet }
 import ./shelf { Way }
 import ./shop { RecipeId, Refusal }
 import ./storage { Unsaved }
 
 pub type Question = color | amount | fabric | mix | leftover_weight | tub_name(Batch) | undo
 
-// What came of a change to the shelf.
-pub type Notice = done(Deed) | undone(Deed) | unsaved(Unsaved)
+// What came of a change to the shelf, or of reading the files again.
+pub type Notice =
+  | done(Deed)
+  | undone(Deed)
+  | unsaved(Unsaved)
+  | reloaded(changed: List<Sheet>, has_ended_undo: Bool)
+  | unread(Unread)
 
 pub type App {
   pub readonly books: Books,
@@ -102,6 +108,22 @@ pub fn App.undo(edit self) {
 
   deed = @books.undo() catch why { return @back_to_list(:unsaved(why)) }
   @back_to_list(:undone(deed))
+}
+
+pub fn App.reload(edit self) {
+  could_undo = @books.latest() is not none
+  changed = @books.reload() catch why {
+    @notice = :unread(why)
+    return
+  }
+
+  @fabrics = Frozen.of(@books.shop.fabrics())
+  if edit @search is some(current) {
+    current.move_to(@books.shop)
+    @fabric = current.job.fabric
+  }
+
+  @notice = :reloaded(changed, could_undo and @books.latest() is none)
 }
 
 // Returns the opened recipe and its chosen way.

@@ -1,4 +1,5 @@
-// Changes the shelf by pressing keys, at 80 by 24, in a copy of the sample on a fake disk.
+// Changes the shelf and reads the files again by pressing keys, at 80 by 24, in a copy of the
+// sample on a fake disk.
 import file_details
 import io
 import extra/term_ui as ui
@@ -306,10 +307,139 @@ test "an undo that's canceled or can't be saved is still there to make" {
 test "at 80 by 24, all of the keys on offer can be read" {
   var run = start()
   run.keep("Sky", "3000 kg", "A2")
-  expect run.rows().last() == "enter open m makeable only c color f fabric u undo a amount q quit"
+  expect run.rows().last()
+    == "enter open m makeable only c color f fabric u undo r read a amount q quit"
   run.press("a500\r")
   run.open("Harbor Teal")
   expect run.shows(
     "escape back w use the whole tub (4,892,641.4 g batch) x record mix l keep leftover a amount q quit"
   )
+}
+
+// Edits a file while the program runs.
+fn edit_by_hand(sheet: Sheet, from: Str, to: Str) {
+  path: Path = "shop/{sheet.file()}"
+  text = io.read_text(path)
+  expect text.contains(from)
+  io.save(path, text.replace(from, to))
+}
+
+fn deliver_green() { edit_by_hand(:inks, "Green,120", "Green,5000") }
+
+test "r reads a delivery, stays on its recipe and writes nothing" {
+  var run = start()
+  run.press(down)
+  expect run.highlighted().contains("Lagoon")
+  expect run.shows("Lagoon No: 83.5 g short of Green (using A3)")
+  deliver_green()
+  changes = Fs.changes_tried
+  run.press("r")
+  expect run.rows().has("[green] Read the changes in inks.csv") and not run.shows("taken back")
+  expect run.highlighted().contains("Lagoon") and run.shows("Lagoon Yes, from a leftover")
+  expect run.rows().any(row => row.ends_with("Deep Sea [green] Yes"))
+  run.press("r")
+  expect run.rows().has("[green] No file has changed") and run.highlighted().contains("Lagoon")
+  expect Fs.changes_tried == changes
+
+  run.press("z")
+  var restarted = start()
+  expect run.rows() == restarted.rows()
+}
+
+test "r reads a new recipe and a new fabric, and m and the chosen recipe stay" {
+  var run = start()
+  run.press("m{down}")
+  expect run.highlighted().contains("Brewery Teal")
+  edit_by_hand(:recipes, "parts\n", "parts\nPool,Mixing White,60\nPool,Process Blue,40\n")
+  io.save(
+    "shop/swatches.csv",
+    "{sample_folder.swatches}Pool,Black cotton,48 -30 -9\nPool,Red poly,45 -20 -5\n",
+  )
+  run.press("r")
+  expect run.rows().has("[green] Read the changes in recipes.csv, swatches.csv")
+  expect run.rows()[3].ends_with(" 0.2 match Pool [green] Yes, from a leftover")
+  expect run.highlighted().contains("Brewery Teal") and not run.shows("Lagoon")
+  run.press("f")
+  expect run.shows("Red poly 1 recipe")
+}
+
+test "r names the files in order, even if only their bytes have changed" {
+  var run = start()
+  for sheet in reverse Sheet.all { edit_by_hand(sheet, "\n", "\r\n") }
+  run.press("r")
+  expect run.rows().has("[green] Read the changes in inks.csv, recipes.csv, swatches.csv, tubs.csv")
+}
+
+test "a fabric that's been respelled is still the job's, for a new color and in its question" {
+  var run = start()
+  edit_by_hand(:swatches, "Black cotton", "BLACK Cotton")
+  run.press("r{each("", "cteal\r", "f\r")}z")
+  var restarted = start()
+  expect run.rows() == restarted.rows() and run.shows("13 recipes measured on BLACK Cotton")
+}
+
+test "r takes nothing while one file has a mistake, and reads them once it's mended" {
+  var run = start()
+  edit_by_hand(:inks, "Green,120", "Green,lots")
+  edit_by_hand(:tubs, "A3,Lagoon,265.5\n", "")
+  run.press("r")
+  expect run.shows(`Nothing was read: inks.csv, row 12: "lots" should be a weight`)
+  run.open("Harbor Teal")
+  expect run.highlighted().starts_with("A3")
+  edit_by_hand(:inks, "Green,lots", "Green,120")
+  run.press("{escape}")
+  run.press("r")
+  expect run.rows().has("[green] Read the changes in tubs.csv")
+  expect run.shows("Harbor Teal No: 16.5 g short of Green (using A1)")
+}
+
+test "r says that a file is missing, and the program goes on with what it had" {
+  var run = start()
+  listed = run.rows()
+  if each(false, true) { deliver_green() }
+  io.remove("shop/tubs.csv")
+  run.press("r")
+  expect run.rows().has(`[red] Nothing was read: "shop/tubs.csv": no such file or folder`)
+  run.press("z")
+  expect run.rows() == listed and not run.session.has_quit()
+}
+
+test "r isn't offered in an opened recipe, and does nothing there" {
+  var run = start()
+  run.open("Harbor Teal")
+  opened = run.rows()
+  deliver_green()
+  run.press("r")
+  expect run.rows() == opened and not run.shows("r read")
+  expect run.rows().any(row => row.starts_with("Green") and row.ends_with(" 120.0 g on the shelf"))
+}
+
+test "undo never writes over an edit that r has read" {
+  var run = start()
+  run.record("Harbor Teal")
+  sheet = each(Sheet.all)
+  edit_by_hand(sheet, "\n", "\n\n")
+  edited = files()
+  run.press("r")
+  expect run.rows().has("[green] Read the changes in {sheet.file()}")
+  expect run.shows("can no longer be taken back") and not run.shows("u undo")
+  run.press("u")
+  expect files() == edited and not run.shows("Take this back?")
+
+  run.record("Brewery Teal")
+  run.press("u\r")
+  expect files() == edited and not run.shows("u undo")
+}
+
+test "a change can still be taken back after an r that's refused or finds nothing new" {
+  var run = start()
+  run.record("Harbor Teal")
+  edit_by_hand(:tubs, "Seafoam", "Seafoan")
+  run.press("r")
+  expect run.shows("Nothing was read")
+  edit_by_hand(:tubs, "Seafoan", "Seafoam")
+  run.press("r")
+  expect run.shows("No file has changed") and not run.shows("taken back")
+  run.press("u\r")
+  expect files() == sample_folder
 }

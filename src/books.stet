@@ -3,7 +3,7 @@ import io
 import system
 import ./grams { Batch }
 import ./shelf { Way }
-import ./sheets { Mistake, Sheets }
+import ./sheets { Mistake, Sheet, Sheets }
 import ./shop { RecipeId, Shop }
 import ./storage { HalfSaved }
 
@@ -51,6 +51,15 @@ pub fn Books.load(folder: Path) -> Books {
       Mistake(found) => Unread.mistake(found)
     }
   }
+}
+
+// Reads the files as a start does, and returns those that had changed. If any had, the history goes
+// too, since an undo would write the old sheets over the printer's edit.
+pub fn Books.reload(edit self) -> List<Sheet> {
+  loaded = Books.load(@folder)
+  changed = Sheet.all.filter(sheet => loaded.texts.text(sheet) != @texts.text(sheet))
+  if not changed.is_empty() { self = loaded }
+  changed
 }
 
 // The way has to be one of this recipe's that can be made.

@@ -36,6 +36,8 @@ pub fn show(edit state: App) {
       if state.books.latest() is not none and ui.is_pressed(:char('u'), help: "undo") {
         state.ask(:undo)
       }
+
+      if ui.is_pressed(:char('r'), help: "read") { state.reload() }
     }
 
     if ui.is_pressed(:char('a'), help: "amount") { state.ask(:amount) }
@@ -135,6 +137,14 @@ fn notice_line(notice: Notice) {
       ui.text("Kept {grams.show(weight)} of {recipe} in {tub}", style: good)
     :undone(deed) => ui.text("Took back the {deed_name(deed)}", style: good)
     :unsaved(why) => ui.text(why_unsaved(why), style: bad)
+    :reloaded(changed, _) if changed.is_empty() => ui.text("No file has changed", style: good)
+    :reloaded(changed, has_ended_undo) => {
+      ui.text("Read the changes in {changed.map(sheet => sheet.file()).join(", ")}", style: good)
+      if has_ended_undo {
+        ui.text("Earlier mixes and leftovers can no longer be taken back")
+      }
+    }
+    :unread(why) => ui.text("Nothing was read: {why}", style: bad)
   }
 }
 
