@@ -443,3 +443,44 @@ test "a change can still be taken back after an r that's refused or finds nothin
   run.press("u\r")
   expect files() == sample_folder
 }
+
+fn remove_black_cotton() {
+  kept = sample_folder.swatches.lines().filter(line => not line.contains("Black cotton"))
+  io.save("shop/swatches.csv", kept.join("\n"))
+}
+
+test "if nothing is measured on the fabric any more, the list says so, and f offers the others" {
+  var run = start()
+  remove_black_cotton()
+  run.press("{each("", "m")}r{each("", "cteal\r", "a750\r", "\r")}")
+  expect run.rows()[1].starts_with("0 recipes measured on Black cotton")
+  expect run.rows()[2].starts_with("No recipe has been measured on Black cotton.")
+  run.press("f")
+  expect run.rows().filter(row => row.ends_with(" recipes"))
+    == ["White cotton 14 recipes", "Gray heather 8 recipes"]
+  run.press("\r")
+  expect run.shows("teal on White cotton") and run.rows()[3].contains(" 0.2 match Swim Club Teal ")
+}
+
+test "r is offered in an empty list, and can fill it again" {
+  var run = start()
+  run.press("m")
+  listed = run.rows()
+  if each(false, true) {
+    remove_black_cotton()
+  } else {
+    io.save(
+      "shop/inks.csv",
+      "ink,grams\n{files().to_shop().inks.map(ink => "{ink.name},0\n").join("")}",
+    )
+    io.save("shop/tubs.csv", "tub,recipe,grams\n")
+  }
+
+  run.press("r")
+  expect run.shows("0 recipes") and run.shows("r read")
+  Fs.files = disk_with(sample_folder).files
+  run.press("rz")
+  expect run.rows() == listed
+  run.press(down)
+  expect run.highlighted().contains("Brewery Teal")
+}

@@ -167,6 +167,10 @@ pub fn Shop.find_fabric(self, name: Str) -> Text? {
   @swatches.first_where(swatch => unicode.name_key(swatch.fabric) == key)?.fabric
 }
 
+pub fn Shop.is_measured_on(self, fabric: Str) -> Bool {
+  @swatches.any(swatch => swatch.fabric == fabric)
+}
+
 pub data Match { swatch: Swatch, difference: Difference }
 
 // Returns each fabric and how many recipes were measured on it, in the order that they first

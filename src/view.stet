@@ -93,9 +93,7 @@ fn results(edit current: Search) {
   which = if current.is_makeable_only { " that can be made" } else { "" }
   title = "{count.with_noun("recipe", "recipes")} measured on {current.job.fabric}{which}"
   ui.panel(title, height: :fill, () => {
-    if count == 0 {
-      return ui.text("None can be made in this amount. Press m to see what each one is short of.")
-    }
+    if count == 0 { return ui.text(why_empty(current)) }
 
     current.selected = ui.table_list(
       "results",
@@ -109,6 +107,14 @@ fn results(edit current: Search) {
   if count > 0 and ui.is_pressed(:enter, help: "open") { current.open_selected() }
   filter_help = if current.is_makeable_only { "show all" } else { "makeable only" }
   if ui.is_pressed(:char('m'), help: filter_help) { current.toggle_makeable_only() }
+}
+
+fn why_empty(current: Search) -> Text {
+  if current.shop.is_measured_on(current.job.fabric) {
+    "None can be made in this amount. Press m to see what each one is short of."
+  } else {
+    "No recipe has been measured on {current.job.fabric}. Press f for another fabric."
+  }
 }
 
 fn result_cell(current: Search, listing: Listing, column: Size) {
