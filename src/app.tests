@@ -156,7 +156,7 @@ test "a change is refused once a file has changed" {
     else => run.press("u\r")
   }
 
-  expect run.shows("inks.csv has changed. Quit and restart") and files() == edited
+  expect run.shows("inks.csv has changed. Press r to read it.") and files() == edited
 }
 
 test "if tubs.csv can't be saved, it says why, and nothing changes" {
@@ -483,4 +483,29 @@ test "r is offered in an empty list, and can fill it again" {
   expect run.rows() == listed
   run.press(down)
   expect run.highlighted().contains("Brewery Teal")
+}
+
+test "a refused save says to press r, and after that the mix is recorded from the new stock" {
+  var run = start()
+  deliver_green()
+  run.record("Harbor Teal")
+  expect run.rows().has("[red] Nothing was saved, since inks.csv has changed. Press r to read it.")
+  run.press("r")
+  run.open("Harbor Teal")
+  expect run.highlighted().starts_with("A2") and run.shows("A2 (Sky) 460.0 g")
+  run.press("x\r")
+  mixed = Sheets {
+    ..sample_folder,
+    inks: sample_folder.inks
+      .replace("Green,120", "Green,4838.7")
+      .replace("2200", "2082.5")
+      .replace("2600", "2588.8"),
+    tubs: sample_folder.tubs.replace("820", "360.0"),
+  }
+
+  expect files() == mixed
+  run.keep("Harbor Teal", "180", "D1")
+  run.press("r")
+  expect run.shows("No file has changed")
+  expect files() == Sheets { ..mixed, tubs: "{mixed.tubs}D1,Harbor Teal,180.0\n" }
 }

@@ -40,7 +40,7 @@ fn has_files(texts: Sheets) -> Bool {
   Sheet.all.all(sheet => read_file("shop/{sheet.file()}") == texts.text(sheet))
 }
 
-test "when two copies record at once, one is saved and the other is told to restart"
+test "when two copies record at once, one is saved and the other is told to press r"
     with scenarios {
   scenarios.run(main.main, autostart: false, () => {
     write_shop()
@@ -54,10 +54,31 @@ test "when two copies record at once, one is saved and the other is told to rest
     })
 
     expect copies.count(running => screen(running).contains("Recorded 500.0 g of Harbor")) == 1
-    expect copies.count(running => screen(running).contains("inks.csv has changed")) == 1
+    expect copies.count(running => screen(running).contains("inks.csv has changed. Press r")) == 1
     expect has_files(mixed)
     for running in copies { running.type_text("q") }
     expect copies.all(running => running.wait_for_exit(1s) == 0)
+  })
+}
+
+test "r has all of the mix that another copy is saving, or none of it" with scenarios {
+  scenarios.run(main.main, autostart: false, () => {
+    write_shop()
+    sim.set_max_delay(20ms)
+    saver = about_to_record()
+    reader = start_command("shop", has_terminal: true)
+    reader.type_text("teal\r500\r\x1b[B\r")
+    expect becomes_true(10s, () => screen(reader).contains("r read"))
+    simulate(only: [], () => {
+      saver.type_text("\r")
+      reader.type_text("r")
+      wait(10s)
+    })
+
+    expect screen(saver).contains("Recorded 500.0 g of Harbor") and has_files(mixed)
+    shown = screen(reader)
+    expect shown.contains("No file has changed") or shown.contains("in inks.csv, tubs.csv")
+    for running in [saver, reader] { running.signal(:kill) }
   })
 }
 

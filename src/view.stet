@@ -163,8 +163,7 @@ fn deed_name(deed: Deed) -> Text {
 
 fn why_unsaved(why: Unsaved) -> Text {
   match why {
-    :changed(sheet) =>
-      "Nothing was saved, since {sheet.file()} has changed. Quit and restart to read it."
+    :changed(sheet) => "Nothing was saved, since {sheet.file()} has changed. Press r to read it."
     :failed(reason) => "Nothing was saved: {reason.unquoted()}"
     :not_taken_back(reason) =>
       "The save failed, and so did taking it back: {reason.unquoted()}. Quit and restart."
