@@ -509,3 +509,46 @@ test "a refused save says to press r, and after that the mix is recorded from th
   expect run.shows("No file has changed")
   expect files() == Sheets { ..mixed, tubs: "{mixed.tubs}D1,Harbor Teal,180.0\n" }
 }
+
+test "however long the cell that r refuses, its row is named and the keys can be read" {
+  var run = start()
+  run.record("Brewery Teal")
+  keys = run.rows().last()
+  cell = each("word ", "x", "line\n", "緑").repeat(each(1, 100, 2000))
+  edit_by_hand(:inks, "Green,120", "Green,\"{cell}\"")
+  run.press("r")
+  expect run.shows("Nothing was read: inks.csv, row 12:") and run.rows().last() == keys
+  run.press("z")
+  expect run.highlighted().contains("Brewery Teal")
+}
+
+// Leaves the files as a kill would, once a mix of Harbor Teal has reached inks.csv alone.
+fn cut_a_save_short() {
+  mixed = after_harbor_teal(sample_folder)
+  for changes in 0..60 {
+    var disk = disk_with(sample_folder)
+    disk.snapshot_at = changes
+    with Fs, Disk, FileInfo, FileControl = edit disk { storage.save("shop", sample_folder, mixed) }
+    Fs.files = disk.at_snapshot().files
+    if io.read_text("shop/inks.csv") == mixed.inks { break }
+  }
+
+  expect io.read_text("shop/inks.csv") == mixed.inks
+  expect io.read_text("shop/tubs.csv") == sample_folder.tubs
+}
+
+test "r takes back another copy's save that was cut short, as a start does" {
+  var run = start()
+  cut_a_save_short()
+  run.press("r")
+  expect run.shows("No file has changed") and io.read_text("shop/inks.csv") == sample_folder.inks
+}
+
+test "r gives a start's reason for half a save that can't be settled" {
+  var run = start()
+  cut_a_save_short()
+  for sheet in [Sheet.inks, Sheet.tubs] { edit_by_hand(sheet, "\n", "\n\n") }
+  run.press("r")
+  expect run.shows("Nothing was read: a save that was cut short reached inks.csv but not tubs.csv")
+  expect run.shows("delete .inkfinder-saving.json from their folder.") and run.shows("q quit")
+}

@@ -13,6 +13,7 @@ pub data PlainShop {
   recipes: List<List<(Int, Int)>>,
   swatches: List<PlainSwatch>,
   tubs: List<PlainTub>,
+  recipe_order: List<Int> = [0, 1, 2, 3, 4],  // in recipes.csv
 }
 
 // There are few enough of these to tie, and they fall under each of the closeness words.
@@ -48,6 +49,27 @@ pub fn random_shop(edit rng: Rng) -> PlainShop {
   made
 }
 
+// Returns the shop after the printer has edited some of its sheets, or none of them.
+pub fn PlainShop.edited(self, edit rng: Rng) -> PlainShop {
+  other = random_shop(edit rng)
+  var made = copy self
+  if rng.below(3) == 0 { made.stocks = other.stocks }
+  if rng.below(3) == 0 { made.tubs = other.tubs }
+  if rng.below(4) == 0 { made.recipes = other.recipes }
+  if rng.below(3) == 0 { rng.shuffle(edit made.recipe_order) }
+  match rng.below(6) {
+    0 => made.swatches = other.swatches
+    1 => for edit swatch in made.swatches { swatch.fabric = swatch.fabric.upper_ascii() }
+    2 if @fabrics().size > 1 => {
+      dropped = pick(edit rng, @fabrics())
+      made.swatches.retain(swatch => swatch.fabric != dropped)
+    }
+    else => {}
+  }
+
+  made
+}
+
 pub fn written(tenths: Int) -> Text { "{tenths / 10}.{tenths % 10} g" }
 
 pub fn PlainShop.to_sheets(self) -> Sheets {
@@ -59,8 +81,8 @@ pub fn PlainShop.to_sheets(self) -> Sheets {
   }
 
   for ink, stock in @stocks { texts.inks.add("Ink{ink},{written(stock)}\n") }
-  for recipe, ingredients in @recipes {
-    for (ink, parts) in ingredients { texts.recipes.add("Mix{recipe},Ink{ink},{parts}\n") }
+  for recipe in @recipe_order {
+    for (ink, parts) in @recipes[recipe] { texts.recipes.add("Mix{recipe},Ink{ink},{parts}\n") }
   }
 
   for swatch in @swatches {

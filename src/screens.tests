@@ -1,12 +1,13 @@
 // Presses random keys in random shops, and compares every screen, and the files, with what the
 // plain shop says.
+import io
 import random { Rng }
 import system { FakeDisk }
 import extra/term_ui as ui
 import extra/tui
 import ./helpers { app_with, colored_rows, disk_with }
 import ./plain_shop { PlainShop, PlainSwatch, PlainWay, distance, lab, palette, pick, written }
-import ./sheets { Sheets }
+import ./sheets { Sheet, Sheets }
 import ./storage
 import ./view
 
@@ -29,7 +30,9 @@ data Model {
   opened: PlainSwatch? = none,
   chosen: Int = 0,
   past: List<(PlainShop, Text)> = [],  // the shop before each change, and that change's name
-  notice: Text? = none,
+  notice: List<Text> = [],
+  start: Sheets,            // the files that undo can go back as far as
+  to_mend: Sheets? = none,  // the files as they were before one was spoiled
 }
 
 fn Model.listed(self) -> List<PlainSwatch> {
@@ -47,7 +50,7 @@ fn Model.list_again(edit self, batch: Int, is_filtered: Bool) {
 // Goes back to the list after a change to the shelf.
 fn Model.restock(edit self, take stocked: PlainShop, take notice: Text) {
   recipe = @listed().get(@selected)?.recipe
-  (@stocked, @opened, @notice) = (stocked, none, notice)
+  (@stocked, @opened, @notice) = (stocked, none, ["[green] {notice}"])
   @selected = @listed().find_where(swatch => swatch.recipe == recipe) else 0
 }
 
@@ -60,7 +63,7 @@ fn Model.choose_fabric(edit self, edit rng: Rng) -> Text {
 
 // Takes a random step, and returns its keys.
 fn Model.step(edit self, edit rng: Rng) -> Text {
-  @notice = none
+  @notice = []
   if @opened is some(swatch) {
     @step_in_recipe(swatch.recipe, edit rng)
   } else {
@@ -68,7 +71,18 @@ fn Model.step(edit self, edit rng: Rng) -> Text {
   }
 }
 
-type ListAction = up | down | open | filter | color | fabric | amount | cancel | undo
+type ListAction =
+  | up
+  | down
+  | open
+  | filter
+  | color
+  | fabric
+  | amount
+  | cancel
+  | undo
+  | read
+  | misread
 
 fn Model.step_in_list(edit self, edit rng: Rng) -> Text {
   match pick(edit rng, ListAction.all) {
@@ -103,7 +117,54 @@ fn Model.step_in_list(edit self, edit rng: Rng) -> Text {
       @restock(before, "Took back the {name}")
       "u\r"
     }
+    :read => @read(@stocked.edited(edit rng))
+    :misread => @misread(@stocked.edited(edit rng), pick(edit rng, Sheet.all))
   }
+}
+
+// Saves the sheets that differ in this shop, as the printer would, and returns them.
+fn Model.write(self, edited: PlainShop) -> List<Sheet> {
+  (before, after) = (@stocked.to_sheets(), edited.to_sheets())
+  changed = Sheet.all.filter(sheet => before.text(sheet) != after.text(sheet))
+  for sheet in changed { io.save("shop/{sheet.file()}", after.text(sheet)) }
+  changed
+}
+
+fn Model.read(edit self, take edited: PlainShop) -> Text {
+  names = @write(edited).map(sheet => sheet.file())
+  if names.is_empty() {
+    @notice = ["[green] No file has changed"]
+    return "r"
+  }
+
+  recipe = @listed().get(@selected)?.recipe
+  @fabric = edited.fabrics().first_where(name => name.equals_no_case_ascii(@fabric)) else @fabric
+  @stocked = edited
+  @selected = @listed().find_where(swatch => swatch.recipe == recipe) else 0
+  @notice = ["[green] Read the changes in {names.join(", ")}"]
+  if not @past.is_empty() {
+    @notice.push("Earlier mixes and leftovers can no longer be taken back")
+  }
+
+  (@past, @start) = ([], storage.load("shop"))
+  "r"
+}
+
+// One sheet is emptied, so the edits to the others mustn't show.
+fn Model.misread(edit self, edited: PlainShop, spoiled: Sheet) -> Text {
+  @to_mend = storage.load("shop")
+  _ = @write(edited)
+  io.save("shop/{spoiled.file()}", "")
+  column = match spoiled {
+    :inks => "ink"
+    :recipes | :swatches => "recipe"
+    :tubs => "tub"
+  }
+
+  @notice = [
+    "[red] Nothing was read: {spoiled.file()}, row 1: there's no column headed \"{column}\"",
+  ]
+  "r"
 }
 
 type RecipeAction = up | down | amount | whole_tub | close | record | keep
@@ -190,6 +251,10 @@ fn Model.list_rows(self) -> List<Text> {
   listed = @listed()
   which = if @is_filtered { " that can be made" } else { "" }
   title = "{counted(listed.size, "recipe")} measured on {@fabric}{which}"
+  if not @stocked.fabrics().has(@fabric) {
+    return [title, "No recipe has been measured on {@fabric}. Press f for another fabric."]
+  }
+
   if listed.is_empty() {
     return [title, "None can be made in this amount. Press m to see what each one is short of."]
   }
@@ -279,7 +344,8 @@ fn Model.weighing_rows(self, way: PlainWay) -> List<Text> {
 fn Model.check(self, frame: tui.Frame) {
   var rows = colored_rows(frame)
   key_help = rows.pop() else panic("the screen is blank")
-  if @notice is some(line) { expect rows.pop() == "[green] {line}" }
+  for line in reverse @notice { expect rows.pop() == line }
+  expect key_help.contains("r read") == (@opened is none)
   expect key_help.contains("u undo") == (@opened is none and not @past.is_empty())
   expect rows[0] == "[{@wanted}] {written(@batch)} of {@wanted} on {@fabric}"
   if @opened is some(swatch) {
@@ -317,18 +383,20 @@ test "every screen shows what the plain shop says" (seed: u64) {
     wanted: pick(edit rng, palette),
     batch: pick(edit rng, batches),
     fabric: "",
+    start: stocked.to_sheets(),
   }
 
   var keys = "{model.wanted}\r{written(model.batch)}\r{model.choose_fabric(edit rng)}"
-  for _ in 0..60 {
+  for _ in 0..75 {
     session.send_keys(keys)
     model.check(session.render((edit provider) => with ui.View = edit provider {
       view.show(edit state)
     }))
 
+    if model.to_mend.take() is some(texts) { Fs.files = disk_with(texts).files }
     saved = storage.load("shop")
     expect without_units(saved) == without_units(model.stocked.to_sheets())
-    if model.past.is_empty() { expect saved == stocked.to_sheets() }
+    if model.past.is_empty() { expect saved == model.start }
     keys = model.step(edit rng)
   }
 }
