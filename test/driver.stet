@@ -6,8 +6,8 @@ import tasks
 import extra/tui
 
 // Starts the program on the folder "shop". For each step, types the keys and waits until the screen
-// shows the text. Then quits.
-pub fn play(steps: [(Str, Str)]) {
+// shows the text. Then edits the files, takes the later steps and quits.
+pub fn play<E>(steps: [(Str, Str)], edit_files: fn() fails E, later_steps: [(Str, Str)]) {
   program = settings.program("PROGRAM") else panic("PROGRAM isn't set")
   options = exec.Start {
     input: :terminal,
@@ -20,16 +20,21 @@ pub fn play(steps: [(Str, Str)]) {
   :started(child) = exec.start("{program} shop", options) else panic("it didn't start")
   terminal = Exec.stream(child, :input) else panic("it has no terminal")
   var screen = tui.Pane.new(80, 24, 0)
-  for (keys, text) in steps {
-    terminal.add(keys.bytes)
-    wait_for(terminal, edit screen, text)
-  }
-
+  take_steps(terminal, edit screen, steps)
+  edit_files()
+  take_steps(terminal, edit screen, later_steps)
   terminal.add("q".bytes)
 
   // Read to the end, since it can't end while the terminal's buffer is full.
   while tasks.limit_waits(30s, () => terminal.next()) is not none {}
   if not exec.wait_for_end(child) is :exited(0) { panic("it didn't end cleanly") }
+}
+
+fn take_steps(terminal: net.Conn, edit screen: tui.Pane, steps: [(Str, Str)]) {
+  for (keys, text) in steps {
+    terminal.add(keys.bytes)
+    wait_for(terminal, edit screen, text)
+  }
 }
 
 // Plays the program's output on `screen`, which is a terminal emulator, until that shows `text`.

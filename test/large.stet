@@ -1,6 +1,6 @@
 // Searches a shop that's far larger than a real one, for the largest amount. Nothing can be made,
 // so every tub is tried for every recipe. Then keeps the largest leftover, mixes all of it, and
-// takes both back.
+// takes both back. Then reads a delivery that makes every recipe, and a respelled fabric.
 import io
 import ./driver
 
@@ -25,7 +25,7 @@ fn main() {
   io.save("shop/recipes.csv", recipes)
   io.save("shop/swatches.csv", swatches)
   io.save("shop/tubs.csv", tubs)
-  driver.play([
+  steps: List<(Str, Str)> = [
     ("", "What color?"),
     ("0 0 0\r10000kg\r\r", "20,000 recipes measured on Fabric 0"),
     ("", "(using T"),
@@ -35,6 +35,19 @@ fn main() {
     ("\rx\r", "Recorded 10,000,000.0 g"),
     ("u\r", "Took back the mix"),
     ("u\r", "Took back the leftover"),
-  ])
+  ]
+  driver.play(
+    steps,
+    () => {
+      io.save("shop/inks.csv", inks.replace(",5000", ",10000000"))
+      io.save("shop/swatches.csv", swatches.replace("Fabric", "FABRIC"))
+    },
+    [
+      ("r", "Read the changes in inks.csv, swatches.csv"),
+      ("", "20,000 recipes measured on FABRIC 0"),
+      ("", "Yes, from a leftover"),
+      ("r", "No file has changed"),
+    ],
+  )
   if io.read_text("shop/tubs.csv") != tubs { panic("undo didn't put the tubs back") }
 }
