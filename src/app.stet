@@ -111,6 +111,12 @@ pub fn App.undo(edit self) {
 }
 
 pub fn App.reload(edit self) {
+  // Either nothing changes but the line, or the list and the fabrics are those of the new shop.
+  claim if Books.reload failed _ { identical(self, App { ..old self, notice: @notice }) }
+  claim if Books.reload returned _ { @is_up_to_date() and @fabrics.value == @books.shop.fabrics() }
+
+  claim if old @search is some(before) { @search is some(now) and now.is_same_job_as(before) }
+
   could_undo = @books.latest() is not none
   changed = @books.reload() catch why {
     @notice = :unread(why)

@@ -56,6 +56,23 @@ pub fn Books.load(folder: Path) -> Books {
 // Reads the files as a start does, and returns those that had changed. If any had, the history goes
 // too, since an undo would write the old sheets over the printer's edit.
 pub fn Books.reload(edit self) -> List<Sheet> {
+  // It takes all that was read, or nothing, and fails only if a start would.
+  claim if succeeds { last storage.load returned found and @texts.value == found }
+  claim if fails { Books.load failed _ and identical(self, old self) }
+
+  claim if succeeds {
+    every sheet: Sheet {
+      result.has(sheet) == (@texts.text(sheet) != (old @texts).text(sheet))
+    }
+  }
+
+  // No undo can reach back past an edit, and none is lost if there was no edit.
+  claim if @texts.value == (old @texts).value {
+    identical(self, old self)
+  } else {
+    @history.is_empty()
+  }
+
   loaded = Books.load(@folder)
   changed = Sheet.all.filter(sheet => loaded.texts.text(sheet) != @texts.text(sheet))
   if not changed.is_empty() { self = loaded }

@@ -1,4 +1,5 @@
 // The results for one job, and where the printer is in them.
+import unicode
 import ./color { Lab }
 import ./grams { Batch }
 import ./mix
@@ -180,10 +181,21 @@ pub fn Search.restock(edit self, take stocked: Frozen<Shop>) {
 // Lists the same job in a shop that's been edited. Its recipes may have moved, and its names may be
 // spelled in another case.
 pub fn Search.move_to(edit self, take edited: Frozen<Shop>) {
+  claim identical(@shop.value, edited.value) and @opened is none
+  claim @is_same_job_as(old self)
+  claim if edited.find_fabric((old @job).fabric) is some(spelling) { @job.fabric == spelling }
+
   recipe = @selected_recipe_in(edited.value)
   fabric = edited.find_fabric(@job.fabric) else @job.fabric
   self = Search.new(edited, Job { ..@job, fabric }, @is_makeable_only)
   @selected = place_of(recipe, @listings.value)
+}
+
+// Whether the color, the amount, the fabric and the filter are the same, but for the fabric's case.
+pub spec fn Search.is_same_job_as(self, other: Search) -> Bool {
+  identical(@job, Job { ..other.job, fabric: @job.fabric })
+    and unicode.name_key(@job.fabric) == unicode.name_key(other.job.fabric)
+    and @is_makeable_only == other.is_makeable_only
 }
 
 fn Search.selected_recipe_in(self, edited: Shop) -> RecipeId? {

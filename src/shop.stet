@@ -163,6 +163,11 @@ pub fn Shop.find_recipe(self, name: Str) -> RecipeId? {
 
 // Returns the shop's own spelling of a fabric, or none if nothing was measured on it.
 pub fn Shop.find_fabric(self, name: Str) -> Text? {
+  claim match result {
+    some(fabric) => unicode.name_key(fabric) == unicode.name_key(name) and @is_measured_on(fabric)
+    none => every swatch in @swatches { unicode.name_key(swatch.fabric) != unicode.name_key(name) }
+  }
+
   key = unicode.name_key(name)
   @swatches.first_where(swatch => unicode.name_key(swatch.fabric) == key)?.fabric
 }
