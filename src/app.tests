@@ -552,3 +552,24 @@ test "r gives a start's reason for half a save that can't be settled" {
   expect run.shows("Nothing was read: a save that was cut short reached inks.csv but not tubs.csv")
   expect run.shows("delete .inkfinder-saving.json from their folder.") and run.shows("q quit")
 }
+
+test "a doubled or no-break space in a name drops no ink and hides no match" {
+  run_as_written()
+  edit_by_hand(:recipes, "Harbor Teal,Green", "Harbor  Teal,Green")
+  edit_by_hand(:swatches, "Harbor Teal,Black cotton", "Harbor Teal,Black\u{a0}cotton")
+  var run = start()
+  expect run.shows("13 recipes measured on") and run.highlighted().contains("Harbor Teal")
+  expect not run.shows("Misspelled?")
+  run.press("f")
+  expect run.state.fabrics.value.size == 3
+  run.press(escape)
+  run.press("\r")
+  expect run.highlighted().starts_with("A3") and run.shows("Green 49.7 g")
+}
+
+test "a tub's name that's typed with other spacing is the same tub" {
+  var run = start()
+  run.keep("Harbor Teal", "100", "Top shelf")
+  run.keep("Harbor Teal", "50", "top  shelf")
+  expect files().tubs == "{sample_folder.tubs}Top shelf,Harbor Teal,150.0\n"
+}
