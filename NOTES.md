@@ -20,6 +20,7 @@
 14. Browsing writes nothing, and works in a read-only folder. A start or `r` writes only to settle a save that was cut short.
 15. After `r` has read the files, I see the same answers that a restart would give for that job.
 16. If `r` can't read all four files, it takes nothing from any of them.
+17. Names that differ only in case or spacing are the same name.
 
 ## Other rules
 - The fabric is always asked for, and never assumed. A recipe with no swatch on that fabric isn't listed.
@@ -52,5 +53,6 @@
 - A tub holds its recipe as recipes.csv has it now. So a changed or one-off mix needs a recipe name of its own, though it needs no swatch.
 - ΔE is shown to one decimal, and that number is called a match below 1.0, close below 3.0, near below 10.0, and otherwise far. The list's order goes by the unrounded ΔE, and ties keep the order of swatches.csv.
 - In L\*a\*b\*, L is from 0 to 100, and a and b are from -128 to 127. Each is shown to one decimal, with no sign on 0.0. Short hex such as #185 is refused, since it may be a Pantone number.
-- Names and headings match whatever their case. Other columns and blank rows are ignored, but any other row needs a cell for each heading. Cells may be separated by commas, semicolons or tabs.
+- In a name, in the files or typed for a tub, any run of spaces counts as one, whether they're plain, no-break, tabs or line breaks. My cells keep their spelling, and a recipe or a fabric is shown as its first row has it.
+- Headings match whatever their case. Other columns and blank rows are ignored, but any other row needs a cell for each heading. Cells may be separated by commas, semicolons or tabs.
 - A start that refuses the files exits with 1 and shows nothing. It does so if a file is missing, a cell is blank or invalid, a name is unknown, anything is given twice, or there are no swatches at all.

@@ -1,8 +1,8 @@
 // The results for one job, and where the printer is in them.
-import unicode
 import ./color { Lab }
 import ./grams { Batch }
 import ./mix
+import ./names { name_key }
 import ./shelf { Supply, Way }
 import ./shop { Match, Recipe, RecipeId, Shop, Swatch }
 
@@ -179,7 +179,7 @@ pub fn Search.restock(edit self, take stocked: Frozen<Shop>) {
 }
 
 // Lists the same job in a shop that's been edited. Its recipes may have moved, and its names may be
-// spelled in another case.
+// in another case or spacing.
 pub fn Search.move_to(edit self, take edited: Frozen<Shop>) {
   claim identical(@shop.value, edited.value) and @opened is none
   claim @is_same_job_as(old self)
@@ -191,10 +191,11 @@ pub fn Search.move_to(edit self, take edited: Frozen<Shop>) {
   @selected = place_of(recipe, @listings.value)
 }
 
-// Whether the color, the amount, the fabric and the filter are the same, but for the fabric's case.
+// Whether the color, the amount, the fabric and the filter are the same, however the fabric is
+// spelled.
 pub spec fn Search.is_same_job_as(self, other: Search) -> Bool {
   identical(@job, Job { ..other.job, fabric: @job.fabric })
-    and unicode.name_key(@job.fabric) == unicode.name_key(other.job.fabric)
+    and name_key(@job.fabric) == name_key(other.job.fabric)
     and @is_makeable_only == other.is_makeable_only
 }
 

@@ -6,6 +6,7 @@ import ./color
 import ./formula { Formula, Ingredient, Parts }
 import ./grams { Grams }
 import ./mix { Ink, Leftover }
+import ./names { name_key }
 import ./shop { Recipe, Shop, Swatch, Tub }
 
 pub type Sheet = inks | recipes | swatches | tubs
@@ -75,7 +76,7 @@ fn read_swatches(text: Str, recipes: Names) -> List<Swatch> {
   for row in rows(:swatches, text, ["recipe", "fabric", "color"]) {
     recipe = recipes.look_up(row, row.cell("recipe"))
     typed = row.cell("fabric")
-    fabric = copy spellings.get_or_insert(unicode.name_key(typed), typed)
+    fabric = copy spellings.get_or_insert(name_key(typed), typed)
     if not measured.add((recipe, fabric)) {
       fail row.mistake("\"{row.cell("recipe")}\" already has a color on \"{fabric}\"")
     }
@@ -132,9 +133,7 @@ fn rewrite_tubs(text: Str, stocked: Shop, ending: csv.LineEnding) -> Text {
   for row in rows(:tubs, text, tub_columns) {
     if stocked.tubs.get(kept) is some(tub) and tub.name == row.cell("tub") {
       recipe = stocked.recipes[tub.recipe].name
-      if unicode.name_key(recipe) != unicode.name_key(row.cell("recipe")) {
-        editor.set(row, "recipe", recipe)
-      }
+      if name_key(recipe) != name_key(row.cell("recipe")) { editor.set(row, "recipe", recipe) }
 
       editor.set_weight(row, tub.leftover.weight)
       kept += 1
@@ -206,11 +205,11 @@ fn Editor.finish(self, ending: csv.LineEnding) -> Text {
 // The names that a sheet defines, and the position of each.
 type Names { sheet: Sheet, positions: Map<Text, Size> = Map() }
 
-fn Names.find(self, name: Str) -> Size? { @positions.get(unicode.name_key(name)) }
+fn Names.find(self, name: Str) -> Size? { @positions.get(name_key(name)) }
 
 fn Names.add(edit self, row: Row, name: Str) {
   if @find(name) is not none { fail row.mistake("\"{name}\" is listed twice") }
-  @positions[unicode.name_key(name)] = @positions.size
+  @positions[name_key(name)] = @positions.size
 }
 
 fn Names.look_up(self, row: Row, name: Str) -> Size {
@@ -284,7 +283,7 @@ fn Reader.next(edit self) -> List<Text>? {
 
 fn Reader.headings(edit self) -> List<Text> {
   names = @next() else return []
-  names.map(name => unicode.name_key(name))
+  names.map(name => name_key(name))
 }
 
 fn Reader.mistake(self, message: Str) -> Mistake {

@@ -4,6 +4,7 @@ import ./color { Difference, Lab }
 import ./formula { Formula }
 import ./grams { Batch, Grams }
 import ./mix { Addition, Ink, Leftover, Mix }
+import ./names { name_key }
 
 pub data Recipe { name: Text, formula: Formula }
 
@@ -152,24 +153,24 @@ pub fn Shop.put_away(edit self, recipe: RecipeId, weight: Batch, typed: Str) -> 
 }
 
 fn Shop.find_tub(self, name: Str) -> Size? {
-  key = unicode.name_key(name)
-  @tubs.find_where(tub => unicode.name_key(tub.name) == key)
+  key = name_key(name)
+  @tubs.find_where(tub => name_key(tub.name) == key)
 }
 
 pub fn Shop.find_recipe(self, name: Str) -> RecipeId? {
-  key = unicode.name_key(name)
-  @recipes.find_where(recipe => unicode.name_key(recipe.name) == key)
+  key = name_key(name)
+  @recipes.find_where(recipe => name_key(recipe.name) == key)
 }
 
 // Returns the shop's own spelling of a fabric, or none if nothing was measured on it.
 pub fn Shop.find_fabric(self, name: Str) -> Text? {
   claim match result {
-    some(fabric) => unicode.name_key(fabric) == unicode.name_key(name) and @is_measured_on(fabric)
-    none => every swatch in @swatches { unicode.name_key(swatch.fabric) != unicode.name_key(name) }
+    some(fabric) => name_key(fabric) == name_key(name) and @is_measured_on(fabric)
+    none => every swatch in @swatches { name_key(swatch.fabric) != name_key(name) }
   }
 
-  key = unicode.name_key(name)
-  @swatches.first_where(swatch => unicode.name_key(swatch.fabric) == key)?.fabric
+  key = name_key(name)
+  @swatches.first_where(swatch => name_key(swatch.fabric) == key)?.fabric
 }
 
 pub fn Shop.is_measured_on(self, fabric: Str) -> Bool {
