@@ -30,8 +30,9 @@ pub fn random_shop(edit rng: Rng) -> PlainShop {
     var inks: List<Int> = [0, 1, 2, 3]
     rng.shuffle(edit inks)
     made.recipes.push(inks[..1 + rng.below(4)].map(ink => (ink, pick(edit rng, [1, 1, 2, 3, 9]))))
+    is_measured = rng.below(5) > 0
     for fabric in fabrics {
-      if made.swatches.is_empty() or rng.below(4) > 0 {
+      if made.swatches.is_empty() or (is_measured and rng.below(4) > 0) {
         made.swatches.push(PlainSwatch { recipe, fabric, hex: pick(edit rng, palette) })
       }
     }
@@ -100,6 +101,20 @@ pub fn PlainShop.fabrics(self) -> List<Text> {
   var seen = List<Text>()
   for swatch in @swatches { _ = seen.push_unique(swatch.fabric) }
   seen
+}
+
+// Returns the line about recipes that have neither a swatch nor a tub, if there are any.
+pub fn PlainShop.misspelled(self) -> Text? {
+  unused = @recipe_order.filter(recipe => {
+    @swatches.all(swatch => swatch.recipe != recipe) and @tubs.all(tub => tub.recipe != recipe)
+  })
+
+  named = copy try unused.sorted_by(recipe => @recipes[recipe].size).first()
+  row = 1
+    + (@to_sheets().recipes.lines().find_where(line => line.starts_with("Mix{named},"))
+      else panic("it has no row"))
+  more = if unused.size > 1 { ", +{unused.size - 1} more" } else { "" }
+  "Misspelled? Mix{named} (recipes.csv, row {row}) has no swatch or tub{more}"
 }
 
 // Colors come from the program's own module, which color.tests compares with published values.

@@ -358,6 +358,7 @@ fn Model.check(self, frame: tui.Frame) {
       none => expect not key_help.contains("whole tub")
     }
   } else {
+    if @stocked.misspelled() is some(line) { expect rows.pop() == line }
     expect rows[1..] == @list_rows()
     if @listed().get(@selected) is some(swatch) {
       expect ui.highlighted_text(frame).contains("Mix{swatch.recipe}")

@@ -412,3 +412,14 @@ test "whatever is pressed, at any size, black never shows white's results" (
     }
   }
 }
+
+test "a slip in any row of a recipe is pointed out, by the row that a spreadsheet shows" {
+  var lines = sample_folder.recipes.lines().map(line => Text(line))
+  at = each(1..lines.size)
+  lines[at] = "X{lines[at]}"
+  (gap, row) = each(("\n", at + 1), ("\n,,\n", 2 * at + 1))
+  rows = rows_after(Sheets { ..sample_folder, recipes: lines.join(gap) }, "teal\r750\r{down}\r")
+  expect rows.has(
+    "Misspelled? {lines[at].cut(',').0} (recipes.csv, row {row}) has no swatch or tub"
+  )
+}
