@@ -54,5 +54,6 @@
 - ΔE is shown to one decimal, and that number is called a match below 1.0, close below 3.0, near below 10.0, and otherwise far. The list's order goes by the unrounded ΔE, and ties keep the order of swatches.csv.
 - In L\*a\*b\*, L is from 0 to 100, and a and b are from -128 to 127. Each is shown to one decimal, with no sign on 0.0. Short hex such as #185 is refused, since it may be a Pantone number.
 - In a name, in the files or typed for a tub, any run of spaces counts as one, whether they're plain, no-break, tabs or line breaks. My cells keep their spelling, and a recipe or a fabric is shown as its first row has it.
+- While any recipe has neither a swatch nor a tub, even an empty one, a "Misspelled?" line stays under the list, whatever the job. It names the one with the fewest inks, the earliest in a tie, gives its first row, and counts the rest. It refuses nothing and changes no answer.
 - Headings match whatever their case. Other columns and blank rows are ignored, but any other row needs a cell for each heading. Cells may be separated by commas, semicolons or tabs.
 - A start that refuses the files exits with 1 and shows nothing. It does so if a file is missing, a cell is blank or invalid, a name is unknown, anything is given twice, or there are no swatches at all.

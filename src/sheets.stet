@@ -64,7 +64,7 @@ fn read_recipes(text: Str, inks: Names) -> (List<Recipe>, Names) {
       }
     } else {
       names.add(row, name)
-      recipes.push(Recipe { name, formula: Formula.new(ingredient) })
+      recipes.push(Recipe { name, row: row.number, formula: Formula.new(ingredient) })
     }
   }
 

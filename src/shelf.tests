@@ -3,7 +3,7 @@ import ./mix { Leftover }
 import ./shop { Recipe, Tub }
 
 fn shop_with(stocks: [Grams], tubs: [(List<Int>, Grams)]) -> Shop {
-  recipes = tubs.map(((parts, _)) => Recipe { name: "recipe", formula: formula_of(parts) })
+  recipes = tubs.map(((parts, _)) => Recipe { name: "recipe", row: 2, formula: formula_of(parts) })
   filled = List.filled_by(tubs.size, at => {
     leftover = Leftover { formula: recipes[at].formula, weight: tubs[at].1 }
     Tub { name: "tub", recipe: at, leftover }

@@ -6,7 +6,8 @@ import ./grams { Batch, Grams }
 import ./mix { Addition, Ink, Leftover, Mix }
 import ./names { name_key }
 
-pub data Recipe { name: Text, formula: Formula }
+// `row` is its first in recipes.csv.
+pub data Recipe { name: Text, row: Size, formula: Formula }
 
 // A position in the shop's list of recipes.
 pub type RecipeId = Size
@@ -175,6 +176,31 @@ pub fn Shop.find_fabric(self, name: Str) -> Text? {
 
 pub fn Shop.is_measured_on(self, fabric: Str) -> Bool {
   @swatches.any(swatch => swatch.fabric == fabric)
+}
+
+// The recipes that have neither a swatch nor a tub, as a slip in one row's name makes. Such a slip
+// has few inks, so the recipe with the fewest is the likeliest.
+pub data Strays { likeliest: RecipeId, count: Size }
+
+spec fn Shop.is_stray(self, recipe: Int) -> Bool {
+  0 <= recipe < @recipes.size
+    and every swatch in @swatches { swatch.recipe != recipe }
+    and every tub in @tubs { tub.recipe != recipe }
+}
+
+pub fn Shop.strays(self) -> Strays? {
+  claim if result is some(found) { @is_stray(found.likeliest) }
+  claim every id, recipe in @recipes {
+    if @is_stray(id) {
+      result is some(found)
+        and @recipes[found.likeliest].formula.ingredients.size <= recipe.formula.ingredients.size
+    }
+  }
+
+  used = Set.of(@swatches.map(swatch => swatch.recipe) + @tubs.map(tub => tub.recipe))
+  unused = List.filled_by(@recipes.size, recipe => recipe).filter(recipe => not used.has(recipe))
+  likeliest = try unused.min_by(recipe => @recipes[recipe].formula.ingredients.size)
+  Strays { likeliest, count: unused.size }
 }
 
 pub data Match { swatch: Swatch, difference: Difference }

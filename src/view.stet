@@ -8,9 +8,9 @@ import ./grams { Batch }
 import ./recipe_view
 import ./search { Job, Listing, Search }
 import ./shelf { Way }
-import ./shop { Refusal, Shop }
+import ./shop { Refusal, Shop, Strays }
 import ./storage { Unsaved }
-import ./widgets { bad, bold, dim, good }
+import ./widgets { bad, bold, dim, good, warning }
 
 // This runs again after every key, so the state is changed only inside a handler.
 pub fn show(edit state: App) {
@@ -30,6 +30,7 @@ pub fn show(edit state: App) {
       if ui.is_pressed(:char('l'), help: "keep leftover") { state.ask(:leftover_weight) }
     } else {
       results(edit current)
+      if current.strays is some(strays) { strays_line(current.shop.value, strays) }
       if state.notice is some(notice) { notice_line(notice) }
       if ui.is_pressed(:char('c'), help: "color") { state.ask(:color) }
       if ui.is_pressed(:char('f'), help: "fabric") { state.ask(:fabric) }
@@ -134,6 +135,15 @@ fn result_cell(current: Search, listing: Listing, column: Size) {
 fn reason(stocked: Shop, way: Way) -> Text {
   why = widgets.obstacles_text(way.obstacles, stocked.inks)
   if way.tub is some(at) { "{why} (using {stocked.tubs[at].name})" } else { why }
+}
+
+fn strays_line(stocked: Shop, strays: Strays) {
+  recipe = stocked.recipes[strays.likeliest]
+  more = if strays.count > 1 { ", +{strays.count - 1} more" } else { "" }
+  ui.text(
+    "Misspelled? {recipe.name} (recipes.csv, row {recipe.row}) has no swatch or tub{more}",
+    style: warning,
+  )
 }
 
 fn notice_line(notice: Notice) {

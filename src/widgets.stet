@@ -9,6 +9,7 @@ import ./shelf { Obstacle }
 pub const bold = Style { bold: true }
 pub const dim = Style { dim: true }
 pub const good = Style { color: :green }
+pub const warning = Style { color: :yellow }
 pub const bad = Style { color: :red }
 
 // A patch of a color. Its text has that color too, so that a highlight doesn't change it.
