@@ -605,3 +605,23 @@ test "a recipe is pointed out once its last tub is used up, and not after that's
   run.press("u\r")
   expect not run.shows("Misspelled?")
 }
+
+test "a refused save stays on the screen through a second Enter, until r" {
+  var run = start()
+  run.open("Harbor Teal")
+  edit_by_hand(:inks, "Violet,0", "Violet,5")
+  run.press("x\r\r")
+  line = "[red] Nothing was saved, since inks.csv has changed. Press r to read it."
+  expect run.shows("Harbor Teal: ΔE") and run.rows().has(line)
+  for keys in [escape, down] {
+    run.press(keys)
+    expect run.shows("13 recipes") and run.rows().has(line)
+  }
+
+  run.press("r")
+  expect run.shows("Read the changes in inks.csv") and not run.shows("Nothing was saved")
+  run.record("Harbor Teal")
+  expect run.shows("Recorded 750.0 g of Harbor Teal") and files().inks.contains("Green,70.3\n")
+  run.press(down)
+  expect not run.shows("Recorded")
+}
