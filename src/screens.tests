@@ -54,6 +54,17 @@ fn Model.restock(edit self, take stocked: PlainShop, take notice: Text) {
   @selected = @listed().find_where(swatch => swatch.recipe == recipe) else 0
 }
 
+// Now and then a file is edited just before a save, which is then refused.
+fn Model.is_save_refused(edit self, edit rng: Rng) -> Bool {
+  if rng.below(4) > 0 { return false }
+  file = pick(edit rng, Sheet.all).file()
+  @to_mend = storage.load("shop")
+  io.append_lines("shop/{file}", "\n")
+  @opened = none
+  @notice = ["[red] Nothing was saved, since {file} has changed. Press r to read it."]
+  true
+}
+
 // Chooses a fabric, and returns the keys that do so in its dialog.
 fn Model.choose_fabric(edit self, edit rng: Rng) -> Text {
   at = rng.below(@stocked.fabrics().size)
@@ -63,7 +74,7 @@ fn Model.choose_fabric(edit self, edit rng: Rng) -> Text {
 
 // Takes a random step, and returns its keys.
 fn Model.step(edit self, edit rng: Rng) -> Text {
-  @notice = []
+  @notice.retain(line => line.starts_with("[red] Nothing was saved"))
   if @opened is some(swatch) {
     @step_in_recipe(swatch.recipe, edit rng)
   } else {
@@ -113,6 +124,7 @@ fn Model.step_in_list(edit self, edit rng: Rng) -> Text {
     }
     :cancel => "{pick(edit rng, ["cred", "a77", "f{down}", "f{up}"])}{escape}"
     :undo => {
+      if not @past.is_empty() and @is_save_refused(edit rng) { return "u\r" }
       (before, name) = @past.pop() else return "u"
       @restock(before, "Took back the {name}")
       "u\r"
@@ -191,15 +203,15 @@ fn Model.step_in_recipe(edit self, recipe: Int, edit rng: Rng) -> Text {
       @opened = none
       escape
     }
-    :record => @record(recipe)
-    :keep =>
-      @keep(recipe, pick(edit rng, batches), pick(edit rng, ["Tub0", "tub1", "TUB2", "Jar", "jar"]))
+    :record => @record(recipe, edit rng)
+    :keep => @keep(recipe, edit rng)
   }
 }
 
-fn Model.record(edit self, recipe: Int) -> Text {
+fn Model.record(edit self, recipe: Int, edit rng: Rng) -> Text {
   way = @stocked.ways(recipe, @batch)[@chosen]
   if not way.problems.is_empty() { return "x" }
+  if @is_save_refused(edit rng) { return "x\r" }
   var changed = copy @stocked
   changed.record(way)
   what = "{written(@batch)} of Mix{recipe}"
@@ -208,10 +220,13 @@ fn Model.record(edit self, recipe: Int) -> Text {
   "x\r"
 }
 
-fn Model.keep(edit self, recipe: Int, weight: Int, name: Str) -> Text {
+fn Model.keep(edit self, recipe: Int, edit rng: Rng) -> Text {
+  weight = pick(edit rng, batches)
+  name = pick(edit rng, ["Tub0", "tub1", "TUB2", "Jar", "jar"])
   keys = "l{written(weight)}\r{name}\r"
   var changed = copy @stocked
   tub = changed.keep(recipe, weight, name) else return "{keys}{escape}"
+  if @is_save_refused(edit rng) { return keys }
   what = "{written(weight)} of Mix{recipe} in {tub}"
   @past.push((@stocked, "leftover of {what}"))
   @restock(changed, "Kept {what}")

@@ -1,4 +1,5 @@
 // A Session runs the view with no terminal.
+import io
 import ./helpers { app_with, colored_rows, sample, sample_folder }
 import ./mix
 import ./sheets { Sheets }
@@ -422,4 +423,28 @@ test "a slip in any row of a recipe is pointed out, by the row that a spreadshee
   expect rows.has(
     "Misspelled? {lines[at].cut(',').0} (recipes.csv, row {row}) has no swatch or tub"
   )
+}
+
+test "at 80 by 24, why a save failed can be read after any key, and so can all of the keys" {
+  file: Path = "shop/{"a-long-name-".repeat(each(0, 16))}tubs.csv"
+  (why, first, last) = each(
+    (Unsaved.changed(:swatches), "Nothing was saved", "Press r to read it."),
+    (Unsaved.failed(io.error(file, :denied)), "Nothing was saved", "access is denied"),
+    (Unsaved.not_taken_back(io.error(file, :full)), "The save failed", "Quit and restart."),
+  )
+
+  // A huge tub makes the keys their longest, and a stray recipe adds a line to the list.
+  var texts = sample
+  texts.tubs = texts.tubs.replace("400", "3000 kg")
+  texts.recipes.add("\nStray {"word ".repeat(each(0, 250, 2000))},Red,1")
+  var state = app_with(texts), session = ui.Session.new((80, 24))
+  session.send_keys(teal_on_black)
+  _ = render(edit session, edit state)
+
+  state.notice = :unsaved(why)
+  for keys in ["", down, "\r", "r", down, "\x1b[A", "a400\r", "x{escape}", escape, "m", "cred\r"] {
+    session.send_keys(keys)
+    screen = colored_rows(render(edit session, edit state)).join(" ").replace("[red] ", "")
+    expect screen.contains(first) and screen.contains(last) and screen.ends_with("a amount q quit")
+  }
 }
