@@ -32,18 +32,19 @@
 - An opened recipe lists its ways by what they lack, least first, and opens at the first. Among equals, the one that uses the most leftover comes first, and then the tub that tubs.csv has first.
 - A reason names the first of the recipe's inks that's in the way, and counts the rest. In the list, it ends with the name of the way's tub if it has one, as in "(using A3)".
 - A new amount keeps the same recipe open, even if `m` now hides it, and the same tub chosen if it still fits. The list stays on its recipe if that's still listed. Otherwise, or after a new color or fabric, it goes to the closest.
-- A long name or reason wraps onto more rows. From 80 columns up, only a panel's title is ever cut short.
+- A long name or reason wraps onto more rows. From 80 columns up, only a panel's title is ever cut short, or a "Misspelled?" line of over eight rows.
 - `x` is offered only if the chosen way can be made. An ink that runs out stays listed, at 0, and a used-up tub's row goes whole, with any note in it. The batch doesn't become a tub.
 - A leftover changes no base ink. A new name makes a new tub, after the others. Spaces around a name are dropped, and a blank one is refused.
 - A leftover is added to a tub that holds its recipe, unless that would pass 10,000 kg. A tub of another recipe is refused, unless it has 0 g, and then it takes this recipe. A tub keeps the spelling of its name.
 - A refusal says why, and the answer stays to be corrected. Escape at either of a leftover's questions cancels it all.
 - `u` is offered only when this run has a mix or a leftover to take back. Once `r` reads a change in any file, the earlier ones can't be taken back, and a second line says so if there were any. An `r` that finds no change, or is refused, leaves them.
-- A mix, a leftover or an undo returns to the list, with a line that says what was done, or why it wasn't saved, until the next key. The job and `m` stay. The list stays on its recipe if that's still listed, and otherwise goes to the closest.
+- A mix, a leftover or an undo returns to the list, with a line that says what was done, until the next key, or why it wasn't saved. The job and `m` stay. The list stays on its recipe if that's still listed, and otherwise goes to the closest.
+- The line that says why a change wasn't saved stays, in the list and in an opened recipe, until I press `r` in the list, even if that's refused, or the next save is tried. A question that's canceled, or an answer that's refused, isn't a try.
 - `r` is always offered in the list, even an empty one, and nowhere else. It asks nothing, and reads the files by the rules of a start. The job and `m` stay. The list stays on the recipe of the same name if that's still listed, and otherwise goes to the closest.
 - After `r`, a line says until the next key which files had changed, in the order inks, recipes, swatches, tubs, or that none had, or the reason that a start would give for refusing them. A file has changed if any byte differs from what the program last took in or wrote.
 - After `r`, my fabric is spelled as swatches.csv has it, and `f` offers the fabrics that it has now. If nothing is measured on mine any more, it stays the job's fabric, and the list is empty and says so, with or without `m`.
 - A save that's refused because a file has changed names the file, and tells me to press `r`.
-- At 80 by 24, all of the keys on offer can be read.
+- At 80 by 24, all of the keys on offer can be read, and so can the line about a change that wasn't saved.
 - A changed weight is written in grams with one decimal, as 2585.0. A new row is blank in my other columns, and has its name as I typed it, even one such as =A1 that a spreadsheet takes for a formula. A file with no line break at its end still has none, unless a blank row needs it.
 - A save keeps hidden files, whose names begin with .inkfinder-, in the folder while it works. If it's cut short between the two sheets, the next start, `r` or save takes it back, or finishes it if the sheet that it reached has been edited since. If both have been, the files are refused, and it says which one lacks the change.
 - If the disk fails again while a failed save is being taken back, it says so, and tells me to restart. That start has all of the change or none.

@@ -50,6 +50,11 @@ pub fn App.ask(edit self, question: Question) {
 
 pub fn App.cancel(edit self) { @question = none }
 
+// A change that wasn't saved mustn't be missed, so its notice stays until another takes its place.
+pub fn App.dismiss_notice(edit self) {
+  if @notice is not some(:unsaved(_)) { @notice = none }
+}
+
 pub fn App.answer_color(edit self) {
   lab = color.parse_wanted(@typed) else return @refuse()
   @wanted = Wanted { name: @typed.trim(), color: lab }

@@ -166,11 +166,12 @@ test "if tubs.csv can't be saved, it says why, and nothing changes" {
   run.record("Harbor Teal")
   expect run.rows().has("[red] Nothing was saved: shop/tubs.csv: access is denied")
   run.press("z")
-  expect run.rows() == listed and files() == sample_folder and not run.shows("u undo")
+  expect run.rows().filter(row => not row.contains("Nothing was saved")) == listed
+  expect files() == sample_folder and not run.shows("u undo")
 
   file_details.chmod("shop/tubs.csv", 0o644)
   run.record("Harbor Teal")
-  expect files() == after_harbor_teal(sample_folder)
+  expect files() == after_harbor_teal(sample_folder) and not run.shows("Nothing was saved")
 }
 
 test "browsing writes nothing, and works in a read-only folder" {

@@ -15,7 +15,7 @@ import ./widgets { bad, bold, dim, good, warning }
 // This runs again after every key, so the state is changed only inside a handler.
 pub fn show(edit state: App) {
   ui.intercept_keys(_ => {
-    state.notice = none
+    state.dismiss_notice()
     false
   })
 
@@ -31,7 +31,6 @@ pub fn show(edit state: App) {
     } else {
       results(edit current)
       if current.strays is some(strays) { strays_line(current.shop.value, strays) }
-      if state.notice is some(notice) { notice_line(notice) }
       if ui.is_pressed(:char('c'), help: "color") { state.ask(:color) }
       if ui.is_pressed(:char('f'), help: "fabric") { state.ask(:fabric) }
       if state.books.latest() is not none and ui.is_pressed(:char('u'), help: "undo") {
@@ -41,6 +40,7 @@ pub fn show(edit state: App) {
       if ui.is_pressed(:char('r'), help: "read") { state.reload() }
     }
 
+    if state.notice is some(notice) { notice_line(notice) }
     if ui.is_pressed(:char('a'), help: "amount") { state.ask(:amount) }
     if ui.is_pressed(:char('q'), help: "quit") { ui.quit() }
     if state.question is none { ui.key_help() } else { ui.label("") }
@@ -140,10 +140,10 @@ fn reason(stocked: Shop, way: Way) -> Text {
 fn strays_line(stocked: Shop, strays: Strays) {
   recipe = stocked.recipes[strays.likeliest]
   more = if strays.count > 1 { ", +{strays.count - 1} more" } else { "" }
-  ui.text(
-    "Misspelled? {recipe.name} (recipes.csv, row {recipe.row}) has no swatch or tub{more}",
-    style: warning,
-  )
+  line = "Misspelled? {recipe.name} (recipes.csv, row {recipe.row}) has no swatch or tub{more}"
+
+  // No key clears this line, so a paragraph pasted as a name mustn't crowd out the rest.
+  ui.column(height: :at_most(8), () => ui.text(line, style: warning))
 }
 
 fn notice_line(notice: Notice) {
