@@ -448,3 +448,45 @@ test "at 80 by 24, why a save failed can be read after any key, and so can all o
     expect screen.contains(first) and screen.contains(last) and screen.ends_with("a amount q quit")
   }
 }
+
+// Mist has 0.04 g of Black in 100 g. D1 would bring 0.001 g of that, and B2 all of it.
+const misty = Sheets {
+  ..sample_folder,
+  recipes: sample_folder.recipes
+    + "Mist,Mixing White,99.96\nMist,Black,0.04\nSnow,Mixing White,99.999\nSnow,Black,0.001\n",
+  swatches: "{sample_folder.swatches}Mist,Black cotton,90 0 0\n",
+  tubs: "{sample_folder.tubs}D1,Snow,100\n",
+}
+
+const find_mist = "90 0 0\r100\r{down}\r"
+const no_black = "[red] No: too little Black to weigh"
+
+test "a trace of an ink in a leftover isn't enough" {
+  expect rows_after(misty, find_mist)[3].ends_with("Mist [green] Yes, from a leftover")
+  rows = rows_after(misty, "{find_mist}\r")
+  expect rows[6..9]
+    == ["B2 (Fog) 1.6 g [green] Yes", "D1 (Snow) 99.9 g {no_black}", "Base inks alone {no_black}"]
+  expect rows.has("Mixing White 98.4 g 100.0 g 9,200.0 g on the shelf")
+  expect rows.has("Black 0.0 g 100.0 g enough is in the leftover")
+  expect rows.any(row => row.contains("x record"))
+
+  for moves in [1, 2] {
+    others = rows_after(misty, "{find_mist}\r{down.repeat(moves)}")
+    expect others.has("Black 0.0 g 100.0 g [red] under 0.1 g: mix more")
+    expect not others.any(row => row.contains("x record"))
+  }
+
+  without_fog = Sheets { ..misty, tubs: misty.tubs.replace("B2,Fog,95\n", "") }
+  expect rows_after(without_fog, find_mist)[3].ends_with("Mist {no_black} (using D1)")
+}
+
+test "just half of an ink's share in a leftover is enough, and less isn't" {
+  texts = Sheets { ..misty, tubs: "{misty.tubs}D2,Mist,50\nD3,Mist,49.9\n" }
+  expect rows_at((100, 36), texts, "{find_mist}\r")[6..11] == [
+    "D2 (Mist) 50.0 g [green] Yes",
+    "B2 (Fog) 1.6 g [green] Yes",
+    "D1 (Snow) 99.9 g {no_black}",
+    "D3 (Mist) 49.9 g {no_black}",
+    "Base inks alone {no_black}",
+  ]
+}
