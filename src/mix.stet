@@ -73,6 +73,16 @@ pub spec fn makes(mix: Mix, recipe: Formula, leftover: Formula) -> Bool {
   }
 }
 
+// Whether the batch has at least half of each ink's exact share, counting what came from the
+// leftover.
+pub spec fn has_half_of_each_ink(mix: Mix, recipe: Formula, leftover: Formula) -> Bool {
+  mix.additions.size == recipe.ingredients.size and every i, wanted in recipe.ingredients {
+    added = mix.additions[i].weight.units * (recipe.total * leftover.total)
+    brought = mix.from_leftover.units * leftover.parts_of(wanted.ink) * recipe.total
+    2 * (added + brought) >= mix.batch.units * wanted.parts * leftover.total
+  }
+}
+
 pub spec fn is_in_stock(mix: Mix, inks: [Ink]) -> Bool {
   every addition in mix.additions {
     inks.get(addition.ink) is some(ink) and addition.weight <= ink.stock

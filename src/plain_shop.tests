@@ -144,7 +144,7 @@ fn PlainShop.fits(self, recipe: Int, batch: Int, start: Int, used: Int) -> Bool 
   [0, 1, 2, 3].all(ink => @lack(ink, recipe, batch, start, used) >= 0)
 }
 
-pub data PlainLine { ink: Int, weight: Int, is_in_tub: Bool }
+pub data PlainLine { ink: Int, weight: Int, is_half_in_tub: Bool }
 
 pub data PlainWay {
   tub: Int?,
@@ -167,14 +167,14 @@ fn PlainShop.way(self, recipe: Int, batch: Int, tub: Int?, used: Int) -> PlainWa
   var lines = List<PlainLine>(), problems = List<Text>(), missing = 0
   for at, (ink, _) in @recipes[recipe] {
     weight = lacks[at] / scale + if rounded_up[..spare].has(at) { 1 } else { 0 }
-    is_in_tub = used > 0 and @parts(start, ink) > 0
-    lines.push(PlainLine { ink, weight, is_in_tub })
+    is_half_in_tub = 2 * lacks[at] <= @lack(ink, recipe, batch, start, used: 0)
+    lines.push(PlainLine { ink, weight, is_half_in_tub })
     if weight > @stocks[ink] {
       problems.push("{written(weight - @stocks[ink])} short of Ink{ink}")
       missing += weight - @stocks[ink]
     }
 
-    if weight == 0 and not is_in_tub {
+    if weight == 0 and not is_half_in_tub {
       problems.push("too little Ink{ink} to weigh")
       missing += 1
     }

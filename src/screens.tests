@@ -342,7 +342,7 @@ fn Model.weighing_rows(self, way: PlainWay) -> List<Text> {
   for line in way.lines {
     stock = @stocked.stocks[line.ink]
     note = match line.weight {
-      0 if line.is_in_tub => "enough is in the leftover"
+      0 if line.is_half_in_tub => "enough is in the leftover"
       0 => "[red] under 0.1 g: mix more"
       _ if line.weight > stock => "[red] only {written(stock)} on the shelf"
       else => "{written(stock)} on the shelf"

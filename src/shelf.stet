@@ -101,6 +101,12 @@ pub fn ways(stocked: Shop, recipe: Formula, batch: Batch) -> List<Way> {
     mix.is_in_stock_if_possible(way.plan, recipe, start, stocked.inks)
   }
 
+  // One that can be made never leaves out most of an ink, however small that ink's share is.
+  claim every way in result {
+    start = if way.tub is some(at) { stocked.tubs[at].leftover.formula } else { recipe }
+    if way.obstacles.is_empty() { mix.has_half_of_each_ink(way.plan, recipe, start) }
+  }
+
   // No way is left out.
   claim any way in result { way.tub is none }
   claim every at, tub in stocked.tubs {
