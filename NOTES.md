@@ -21,12 +21,13 @@
 15. After `r` has read the files, I see the same answers that a restart would give for that job.
 16. If `r` can't read all four files, it takes nothing from any of them.
 17. Names that differ only in case or spacing are the same name.
+18. If it says that I can make a recipe, the batch has at least half of each ink's exact share.
 
 ## Other rules
 - The fabric is always asked for, and never assumed. A recipe with no swatch on that fabric isn't listed.
 - Weights are in steps of 0.1 g, up to 10,000 kg. A finer one is refused, not rounded. A recipe's parts have up to four decimals, and come to at most 10,000,000.
 - When shares don't fall on 0.1 g, those that lose the most by rounding down are rounded up. In a tie, that's the ink that recipes.csv has first. An ink is passed over if the extra 0.1 g is just what the shelf lacks, unless no other can take it.
-- A mix can't be made if one of its inks rounds to 0 g and the leftover has none of it.
+- An ink that the sheet adds 0.0 g of is too little to weigh, so the mix can't be made, unless the leftover brings at least half of its exact share.
 - A mix starts from one tub at most, and may use just part of it. A recipe that's short of a base ink still counts as makeable if a tub makes up for it.
 - What a way lacks is the grams that it's short, added up over all of its inks. An ink that's too little to weigh counts as 0.1 g.
 - An opened recipe lists its ways by what they lack, least first, and opens at the first. Among equals, the one that uses the most leftover comes first, and then the tub that tubs.csv has first.

@@ -12,8 +12,9 @@ pub data Ink { name: Text, stock: Grams }
 // What's in a tub.
 pub data Leftover { formula: Formula, weight: Grams }
 
-// A base ink to weigh out. `is_in_leftover` says whether the leftover brings some of it too.
-pub data Addition { ink: InkId, weight: Grams, is_in_leftover: Bool }
+// A base ink to weigh out. `is_half_in_leftover` says whether the leftover brings at least half of
+// its exact share.
+pub data Addition { ink: InkId, weight: Grams, is_half_in_leftover: Bool }
 
 // What to put on the scale. There's an addition for each of the recipe's inks, in its order.
 pub type Mix {
@@ -28,7 +29,7 @@ pub type Mix {
 pub fn fresh(recipe: Formula, batch: Batch, inks: [Ink]) -> Mix {
   claim result.batch == batch and result.from_leftover == 0
   claim result.additions.size == recipe.ingredients.size
-  claim every addition in result.additions { not addition.is_in_leftover }
+  claim every addition in result.additions { not addition.is_half_in_leftover }
   claim is_in_stock_if_possible(result, recipe, recipe, inks) by {
     no_rounding_is_better(result, recipe, recipe, inks)
   }
@@ -121,10 +122,12 @@ pub fn from_leftover(recipe: Formula, batch: Batch, leftover: Leftover, inks: [I
     if result is some(mix) { no_rounding_is_better(mix, recipe, leftover.formula, inks) }
   }
 
-  // An ink is said to be in the leftover just when it is.
+  // The leftover is said to bring half of an ink's share just when it does.
   claim if result is some(mix) {
-    every addition in mix.additions {
-      addition.is_in_leftover == (leftover.formula.parts_of(addition.ink) > 0)
+    every i, wanted in recipe.ingredients {
+      brought = mix.from_leftover.units * leftover.formula.parts_of(wanted.ink) * recipe.total
+      share = batch.units * wanted.parts * leftover.formula.total
+      mix.additions[i].is_half_in_leftover == (2 * brought >= share)
     }
   }
 
@@ -232,7 +235,10 @@ fn top_up(
       and (added + brought - share).abs() < recipe.total * held_total
   }
 
-  claim every i, addition in result.additions { addition.is_in_leftover == (held[i] > 0) }
+  claim every i, wanted in recipe.ingredients {
+    result.additions[i].is_half_in_leftover
+      == (2 * used.units * held[i] * recipe.total >= batch.units * wanted.parts * held_total)
+  }
 
   // If an ink is rounded up past its stock, those that are rounded down have none to spare.
   claim every i, up in result.additions {
@@ -272,7 +278,9 @@ fn top_up(
     invariant additions.size == at
 
     weight = Tenths.units(tenths[at])
-    additions.push(Addition { ink: wanted.ink, weight, is_in_leftover: held[at] > 0 })
+    brought = i128(used.units) * held[at] * recipe.total
+    is_half_in_leftover = brought >= lacking[at]
+    additions.push(Addition { ink: wanted.ink, weight, is_half_in_leftover })
   }
 
   made = Mix { batch, from_leftover: used, additions }

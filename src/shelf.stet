@@ -4,19 +4,19 @@ import ./grams { Batch, Grams }
 import ./mix { Addition, Ink, Mix }
 import ./shop { Shop }
 
-// Why an ink can't go into a mix. `too_little` means that its share rounds to nothing, so the batch
-// would be missing one of the recipe's inks.
+// Why an ink can't go into a mix. `too_little` means that what's to be added rounds to nothing, and
+// the batch would be missing more than half of that ink.
 pub type Obstacle = short_by(Grams) | too_little
 
 pub fn obstacle(addition: Addition, stock: Grams) -> Obstacle? {
   if addition.weight > stock { return :short_by(addition.weight - stock) }
-  if addition.weight == 0 and not addition.is_in_leftover { :too_little } else { none }
+  if addition.weight == 0 and not addition.is_half_in_leftover { :too_little } else { none }
 }
 
 // Whether the shelf has all that a mix adds, and none of its inks has been rounded away.
 pub spec fn can_be_made(plan: Mix, inks: [Ink]) -> Bool {
   mix.is_in_stock(plan, inks)
-    and every addition in plan.additions { addition.weight > 0 or addition.is_in_leftover }
+    and every addition in plan.additions { addition.weight > 0 or addition.is_half_in_leftover }
 }
 
 // Whether this is really what's wrong with an addition.
@@ -25,7 +25,7 @@ spec fn explains(why: Obstacle, addition: Addition, inks: [Ink]) -> Bool {
     :short_by(lack) => inks.get(addition.ink) is some(ink)
       and lack > 0
       and ink.stock.units + lack.units == addition.weight.units
-    :too_little => addition.weight == 0 and not addition.is_in_leftover
+    :too_little => addition.weight == 0 and not addition.is_half_in_leftover
   }
 }
 
@@ -34,7 +34,7 @@ spec fn explains(why: Obstacle, addition: Addition, inks: [Ink]) -> Bool {
 pub spec fn lack_of(additions: [Addition], inks: [Ink]) -> Int {
   additions.sum(addition => {
     stock = inks.get(addition.ink)?.stock.units else 0
-    is_lost = addition.weight == 0 and not addition.is_in_leftover
+    is_lost = addition.weight == 0 and not addition.is_half_in_leftover
     max(addition.weight.units - stock, 0) + if is_lost { 1 } else { 0 }
   })
 }
