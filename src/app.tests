@@ -626,3 +626,45 @@ test "a refused save stays on the screen through a second Enter, until r" {
   run.press(down)
   expect not run.shows("Recorded")
 }
+
+fn delete_hidden_sheets() {
+  for name in io.list_names("shop") {
+    if name.starts_with(".") and name.ends_with(".csv") { io.remove("shop/{name}") }
+  }
+}
+
+// Whether Harbor Teal opens as it does in the sample, at A3 and with 120 g of Green.
+fn Run.has_none_of_the_mix(edit self) -> Bool {
+  @open("Harbor Teal")
+  has_none = @highlighted().starts_with("A3") and @shows("120.0 g on the shelf")
+  @press(escape)
+  has_none
+}
+
+test "a save that was cut short is taken back without its hidden sheets, and saving works" {
+  var run = start()
+  cut_a_save_short()
+  delete_hidden_sheets()
+  if each(false, true) { run = start() } else { run.press("r") }
+  expect run.has_none_of_the_mix() and io.read_text("shop/inks.csv") == sample_folder.inks
+  run.record("Harbor Teal")
+  expect files() == after_harbor_teal(sample_folder) and io.list_names("shop").size == 4
+}
+
+test "without its hidden sheets, and after an edit, it says what to check and what to delete" {
+  var run = start()
+  cut_a_save_short()
+  delete_hidden_sheets()
+  edit_by_hand(each(Sheet.inks, Sheet.tubs), "\n", "\n\n")
+  on_disk = copy Fs.files
+  run.record("Harbor Teal")
+  expect run.shows("has changed. Press r to read it.")
+  run.press("r")
+  expect run.shows("Nothing was read") and run.shows("Check both inks.csv and tubs.csv")
+  expect run.shows("delete .inkfinder-saving.json") and Fs.files == on_disk
+
+  io.remove("shop/.inkfinder-saving.json")
+  run.press("r")
+  run.keep("Sky", "5", "D1")
+  expect run.shows("Kept 5.0 g")
+}
