@@ -1,6 +1,7 @@
 import sim
 import system { FakeDisk }
 import tasks
+import ./books { Books }
 import ./helpers { disk_with, sample }
 
 with Fs, Disk, FileInfo, FileControl = disk_with(sample)
@@ -198,6 +199,94 @@ test "if both files are edited after a kill, neither is replaced, and half a cha
   }
 
   expect load("shop") == edited and on_disk() == edited
+}
+
+const saved_sheets = [Sheet.inks, Sheet.tubs]
+
+// Leaves the disk as a kill would, once there's a journal and this many sheets have been replaced.
+fn kill_a_save_after(replaced: Int) {
+  run_as_written()
+  for changes in 0..60 {
+    var disk = disk_with(sample)
+    disk.snapshot_at = changes
+    with Fs, Disk, FileInfo, FileControl = edit disk { save("shop", sample, mixed) }
+    Fs.files = disk.at_snapshot().files
+    count = saved_sheets.count(sheet => holds("shop", sheet, mixed.text(sheet)))
+    if count == replaced and io.exists(journal("shop")) { return }
+  }
+
+  panic("no kill leaves that")
+}
+
+// Deletes or empties any of the hidden sheets, and returns whether it did.
+fn spoil_some_spares() -> Bool {
+  names = io.list_names("shop").filter(name => name.starts_with(".") and name.ends_with(".csv"))
+  spoiled = names.filter(_ => each(false, true))
+  is_emptied = not spoiled.is_empty() and each(false, true)
+  for name in spoiled {
+    if is_emptied { io.save("shop/{name}", "") } else { io.remove("shop/{name}") }
+  }
+
+  not spoiled.is_empty()
+}
+
+// Edits any of the two sheets. Returns all four as they'd then be with none of the change, and with
+// all of it.
+fn edit_some_sheets() -> (Sheets, Sheets) {
+  var without = sample, with_it = mixed
+  for sheet in saved_sheets.filter(_ => each(false, true)) {
+    edit_by_hand(sheet)
+    (without, with_it) = (add_row(without, sheet), add_row(with_it, sheet))
+  }
+
+  (without, with_it)
+}
+
+test "whatever becomes of the hidden sheets, there's all of the change or none, or a way to go on" {
+  kill_a_save_after(each(0..=2))
+  is_spoiled = spoil_some_spares()
+  (without, with_it) = edit_some_sheets()
+  files = copy Fs.files
+  if Books.load("shop") fails why {
+    // It may refuse only if there's an edit to each sheet, or an edit and a spoiled spare.
+    edits = saved_sheets.count(sheet => without.text(sheet) != sample.text(sheet))
+    expect edits == 2 or (edits == 1 and is_spoiled)
+    expect "{why}".contains("delete {journal_name}") and Fs.files == files
+    io.remove(journal("shop"))
+  } else {
+    expect on_disk() == without or on_disk() == with_it
+  }
+
+  found = load("shop")
+  expect found == on_disk()
+  next = add_row(found, :inks)
+  save("shop", found, next)
+  expect on_disk() == next and has_only_the_sheets()
+}
+
+test "a change to one sheet is whole in any case, so it's never refused" {
+  run_as_written()
+  Fs.snapshot_at = each(0..40)
+  save("shop", sample, Sheets { ..sample, tubs: mixed.tubs })
+  Fs.files = Fs.at_snapshot().files
+  _ = spoil_some_spares()
+  edit_by_hand(:tubs)
+  edited = on_disk()
+  expect load("shop") == edited and on_disk() == edited and not io.exists(journal("shop"))
+}
+
+test "a start that's killed as it settles a save with no hidden sheets leaves it to the next" {
+  kill_a_save_after(1)
+  for sheet in saved_sheets {
+    for version in Version.all { io.remove(spare("shop", sheet, version)) }
+  }
+
+  changes = each(0..40)
+  Fs.snapshot_at = changes
+  _ = load("shop")
+  if changes == 39 { expect not Fs.has_snapshot() }  // So no change was left out.
+  Fs.files = Fs.at_snapshot().files
+  expect load("shop") == sample and on_disk() == sample
 }
 
 test "after a power cut, the next start has all of the change or none, and all if it was saved" {
