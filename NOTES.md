@@ -48,6 +48,7 @@
 - At 80 by 24, all of the keys on offer can be read, and so can the line about a change that wasn't saved.
 - A changed weight is written in grams with one decimal, as 2585.0. A new row is blank in my other columns, and has its name as I typed it, even one such as =A1 that a spreadsheet takes for a formula. A file with no line break at its end still has none, unless a blank row needs it.
 - A save keeps hidden files, whose names begin with .inkfinder-, in the folder while it works. If it's cut short between the two sheets, the next start, `r` or save takes it back, or finishes it if the sheet that it reached has been edited since. If both have been, the files are refused, and it says which one lacks the change.
+- The hidden .json is enough to settle a save, even if the hidden .csv files have been deleted or spoiled. But it's those that show whether an edited sheet had the change. So if a save was of both sheets, the files are refused when an edited one has lost its hidden .csv files, or has none of the change that they say it got. It tells me to check both sheets and to delete the .json, and writes nothing.
 - If the disk fails again while a failed save is being taken back, it says so, and tells me to restart. That start has all of the change or none.
 - A save waits up to 5 seconds for another copy's to finish, and otherwise fails as busy.
 - A file that's read-only isn't replaced, even if its folder can be written.

@@ -54,16 +54,33 @@ test "a missing sheet is reported" {
   expect Stdout.out.is_empty()
 }
 
-test "a save that can be neither finished nor taken back is reported" {
+// Leaves the journal of a save to two sheets, which have both been edited since.
+fn leave_a_journal() {
   run_as_written()
   replacements =
     ["inks", "tubs"].map(name => `{"sheet":"NAME","before":"a","after":"b"}`.replace("NAME", name))
   Fs.files["shop/.inkfinder-saving.json"] =
     concat([`{"replacements":[`, replacements.join(","), "]}"])
-  Fs.files["shop/.inkfinder-inks-before.csv"] = copy "a".bytes
+}
+
+test "a save that can be neither finished nor taken back is reported" {
+  leave_a_journal()
+  for (name, text) in [("inks-before", "a"), ("tubs-before", "a"), ("tubs-after", "b")] {
+    Fs.files["shop/.inkfinder-{name}.csv"] = copy text.bytes
+  }
+
   expect main() == 1 and Stdout.out.is_empty()
   expect Log.lines.any(
     line => line.contains("reached inks.csv but not tubs.csv")
+      and line.contains("delete .inkfinder-saving.json")
+  )
+}
+
+test "a save that an edited sheet may or may not have is reported" {
+  leave_a_journal()
+  expect main() == 1 and Stdout.out.is_empty()
+  expect Log.lines.any(
+    line => line.contains("Check both inks.csv and tubs.csv")
       and line.contains("delete .inkfinder-saving.json")
   )
 }

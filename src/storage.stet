@@ -2,7 +2,8 @@
 //
 // A save first writes a spare copy of each file as it was and as it will be, and then a journal of
 // the change. After that it only renames, so it can be taken back even on a full disk. If a kill
-// leaves the journal behind, the next start or save brings the files to one version.
+// leaves the journal behind, the next start or save brings the files to one version. The journal
+// has both versions in full, so a spare that's been deleted or spoiled by then is written again.
 import file_details
 import io
 import json { Json }
@@ -15,6 +16,9 @@ pub type Unsaved = changed(Sheet) | failed(io.Error) | not_taken_back(io.Error)
 // A save was cut short between two files, and both have been edited since. So finishing it or
 // taking it back would lose an edit.
 pub data HalfSaved { has_it: Sheet, lacks_it: Sheet }
+
+// A save of two files was cut short, and nothing shows whether one that's been edited since has it.
+pub data MaybeHalfSaved { edited: Sheet }
 
 pub const journal_name = ".inkfinder-saving.json"
 
@@ -49,10 +53,13 @@ pub fn load(folder: Path) -> Sheets {
 
 fn read(folder: Path, sheet: Sheet) -> Text { io.read_text("{folder}/{sheet.file()}") }
 
-// Whether a file has just this text. One that's missing doesn't.
+// Returns none if the file is missing, or isn't text.
+fn text_in(file: Path) -> Text? {
+  io.read_text(file) catch io.Error { reason: :missing | :not_utf8, .. } { return none }
+}
+
 fn holds(folder: Path, sheet: Sheet, text: Str) -> Bool {
-  found = read(folder, sheet) catch io.Error { reason: :missing | :not_utf8, .. } { return false }
-  found == text
+  text_in("{folder}/{sheet.file()}") == text
 }
 
 // Changes the files from `before` to `after`, if all four are still as `before` has them.
@@ -77,6 +84,7 @@ pub fn save(folder: Path, before: Sheets, after: Sheets) fails Unsaved {
       Unsaved(why) => why
       io.Error(reason) => Unsaved.failed(reason)
       HalfSaved(half) => Unsaved.changed(half.has_it)
+      MaybeHalfSaved(doubt) => Unsaved.changed(doubt.edited)
     }
   }
 }
@@ -99,6 +107,10 @@ fn unfinished_change(folder: Path) -> Change? {
 // if every file has it.
 fn Change.version_to_keep(self, folder: Path) -> Version {
   found = @replacements.map(replacement => replacement.look(folder))
+  if found.size > 1 and found.find_where(file => file.is_guess) is some(at) {
+    fail MaybeHalfSaved { edited: @replacements[at].sheet }
+  }
+
   has_it = found.find(Found { version: :after, is_edited: true })
   lacks_it = found.find(Found { version: :before, is_edited: true })
   match (has_it, lacks_it) {
@@ -151,10 +163,7 @@ fn Change.switch_to(self, version: Version, folder: Path) {
     found = replacement.look(folder)
     if found.version == version { continue }
     if found.is_edited { fail Unsaved.changed(replacement.sheet) }
-    file = real_file(folder, replacement.sheet)
-    io.rename(spare(folder, replacement.sheet, version), file, durable: false) catch e {
-      fail io.error(file, e.reason)
-    }
+    replacement.put(version, folder)
   }
 
   for replacement in @replacements { io.sync_parent(real_file(folder, replacement.sheet)) }
@@ -177,17 +186,38 @@ fn Replacement.stage(self, folder: Path) {
   }
 }
 
+fn Replacement.put(self, version: Version, folder: Path) {
+  (file, from) = (real_file(folder, @sheet), spare(folder, @sheet, version))
+  {
+    if text_in(from) != @text(version) {
+      io.remove(from, durable: false)
+      io.stage(file, @text(version), at: from)
+    }
+
+    io.rename(from, file, durable: false)
+  } catch e {
+    fail io.error(file, e.reason)
+  }
+}
+
 // The version that a file has, or that it had when someone edited it.
-data Found { version: Version, is_edited: Bool }
+data Found { version: Version, is_edited: Bool, is_guess: Bool = false }
 
 fn Replacement.look(self, folder: Path) -> Found {
-  if holds(folder, @sheet, @before) { return Found { version: :before, is_edited: false } }
-  if holds(folder, @sheet, @after) { return Found { version: :after, is_edited: false } }
+  text = text_in("{folder}/{@sheet.file()}")
+  if text == @before { return Found { version: :before, is_edited: false } }
+  if text == @after { return Found { version: :after, is_edited: false } }
+  if io.exists(spare(folder, @sheet, :after)) { return Found { version: :before, is_edited: true } }
 
-  // A spare is gone once it has taken the file's place.
-  is_replaced =
-    io.exists(spare(folder, @sheet, :before)) and not io.exists(spare(folder, @sheet, :after))
-  Found { version: if is_replaced { :after } else { :before }, is_edited: true }
+  // A spare is gone once it has taken the file's place, but also if someone has deleted it.
+  is_guess = not io.exists(spare(folder, @sheet, :before)) or @is_absent_from(text else "")
+  Found { version: :after, is_edited: true, is_guess }
+}
+
+// Whether a text has every line that this would take out, and none that it would put in.
+fn Replacement.is_absent_from(self, text: Str) -> Bool {
+  (before, after, now) = (Set.of(@before.lines()), Set.of(@after.lines()), Set.of(text.lines()))
+  now.has_all(before.difference(after)) and not now.has_any(after.difference(before))
 }
 
 // If a sheet is a link, it's the file behind it that's replaced.
