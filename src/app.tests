@@ -5,7 +5,7 @@ import io
 import extra/term_ui as ui
 import extra/tui
 import ./app { App }
-import ./helpers { app_with, colored_rows, disk_with, sample_folder }
+import ./helpers { app_with, colored_rows, disk_with, mode_of, sample_folder }
 import ./sheets { Sheet, Sheets }
 import ./storage
 import ./view
@@ -525,6 +525,7 @@ test "however long the cell that r refuses, its row is named and the keys can be
 
 // Leaves the files as a kill would, once a mix of Harbor Teal has reached inks.csv alone.
 fn cut_a_save_short() {
+  run_as_written()
   mixed = after_harbor_teal(sample_folder)
   for changes in 0..60 {
     var disk = disk_with(sample_folder)
@@ -667,4 +668,22 @@ test "without its hidden sheets, and after an edit, it says what to check and wh
   run.press("r")
   run.keep("Sky", "5", "D1")
   expect run.shows("Kept 5.0 g")
+}
+
+test "a sheet that's made read-only after a kill is left alone until it's writable again" {
+  cut_a_save_short()
+  file_details.chmod("shop/inks.csv", 0o444)
+  on_disk = copy Fs.files
+  var run = start()
+  expect run.has_none_of_the_mix() and Fs.files == on_disk
+  run.press("r")
+  expect run.has_none_of_the_mix() and Fs.files == on_disk
+  if each(false, true) { run.record("Harbor Teal") } else { run.keep("Sky", "5", "D1") }
+  expect run.shows("Nothing was saved: shop/inks.csv: access is denied") and Fs.files == on_disk
+  expect mode_of("shop/inks.csv") == 0o444
+
+  file_details.chmod("shop/inks.csv", 0o644)
+  run.press("r")
+  run.record("Harbor Teal")
+  expect files() == after_harbor_teal(sample_folder) and io.list_names("shop").size == 4
 }

@@ -1,4 +1,5 @@
 // What several modules' tests share.
+import file_details
 import system { FakeDisk }
 import extra/tui { Frame, Run }
 import ./app { App }
@@ -52,6 +53,10 @@ pub fn disk_with(texts: Sheets) -> FakeDisk {
   }
 
   disk
+}
+
+pub fn mode_of(file: Path) -> Int {
+  (file_details.metadata(file, follow: true) else panic("there's no such file")).mode % 0o1000
 }
 
 pub const sample = Sheets {

@@ -2,7 +2,7 @@ import sim
 import system { FakeDisk }
 import tasks
 import ./books { Books }
-import ./helpers { disk_with, sample }
+import ./helpers { disk_with, mode_of, sample }
 
 with Fs, Disk, FileInfo, FileControl = disk_with(sample)
 
@@ -22,7 +22,7 @@ test "a save changes the files, keeps their modes and leaves nothing else" {
   file_details.chmod("shop/tubs.csv", 0o640)
   save("shop", sample, mixed)
   expect load("shop") == mixed and has_only_the_sheets()
-  expect (file_details.metadata("shop/tubs.csv", follow: true)?.mode else 0) % 0o1000 == 0o640
+  expect mode_of("shop/tubs.csv") == 0o640
 }
 
 test "a sheet that's a link stays one" {
