@@ -28,6 +28,9 @@ const time_to_wait = 5s
 // Returns the sheets with all or none of a save that was cut short. It writes only to put that
 // right on the disk too, and does without if it can't.
 pub fn load(folder: Path) -> Sheets {
+  // No file is replaced unless it has just been found writable.
+  claim before io.rename(_, file, _) { last io.open_to_write(path: file) returned _ }
+
   lock: io.Lock? = io.lock("{folder}/", time_to_wait) catch _ { none }
   var texts = Sheets {
     inks: read(folder, :inks),
@@ -64,6 +67,8 @@ fn holds(folder: Path, sheet: Sheet, text: Str) -> Bool {
 
 // Changes the files from `before` to `after`, if all four are still as `before` has them.
 pub fn save(folder: Path, before: Sheets, after: Sheets) fails Unsaved {
+  claim before io.rename(_, file, _) { last io.open_to_write(path: file) returned _ }
+
   replacements = Sheet.all
     .filter(sheet => before.text(sheet) != after.text(sheet))
     .map(sheet => Replacement { sheet, before: before.text(sheet), after: after.text(sheet) })

@@ -218,6 +218,12 @@ fn kill_a_save_after(replaced: Int) {
   panic("no kill leaves that")
 }
 
+fn delete_the_spares() {
+  for sheet in saved_sheets {
+    for version in Version.all { io.remove(spare("shop", sheet, version)) }
+  }
+}
+
 // Deletes or empties any of the hidden sheets, and returns whether it did.
 fn spoil_some_spares() -> Bool {
   names = io.list_names("shop").filter(name => name.starts_with(".") and name.ends_with(".csv"))
@@ -264,6 +270,36 @@ test "whatever becomes of the hidden sheets, there's all of the change or none, 
   expect on_disk() == next and has_only_the_sheets()
 }
 
+test "after any kill, a read-only sheet is never replaced, and nothing is saved on half a change" {
+  kill_a_save_after(each(0..=2))
+  if each(false, true) { delete_the_spares() }
+  (without, with_it) = edit_some_sheets()
+  locked = saved_sheets.filter(_ => each(false, true))
+  for sheet in locked { file_details.chmod("shop/{sheet.file()}", 0o444) }
+  Fs.ignores_modes = each(false, true)  // as for root
+  left = on_disk()
+
+  // A start comes first, or else a save by a copy that was running all along.
+  var found = without
+  if each(false, true) {
+    found = load("shop") catch _ { without }
+    expect found == without or found == with_it
+  }
+
+  next = add_row(found, each(Sheet.inks, Sheet.tubs))
+  is_saved = {
+    save("shop", found, next)
+    true
+  } catch _ {
+    false
+  }
+
+  expect if is_saved { on_disk() == next } else { [left, without, with_it].has(on_disk()) }
+  for sheet in locked {
+    expect on_disk().text(sheet) == left.text(sheet) and mode_of("shop/{sheet.file()}") == 0o444
+  }
+}
+
 test "a change to one sheet is whole in any case, so it's never refused" {
   run_as_written()
   Fs.snapshot_at = each(0..40)
@@ -277,10 +313,7 @@ test "a change to one sheet is whole in any case, so it's never refused" {
 
 test "a start that's killed as it settles a save with no hidden sheets leaves it to the next" {
   kill_a_save_after(1)
-  for sheet in saved_sheets {
-    for version in Version.all { io.remove(spare("shop", sheet, version)) }
-  }
-
+  delete_the_spares()
   changes = each(0..40)
   Fs.snapshot_at = changes
   _ = load("shop")
