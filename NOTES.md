@@ -22,6 +22,7 @@
 16. If `r` can't read all four files, it takes nothing from any of them.
 17. Names that differ only in case or spacing are the same name.
 18. If it says that I can make a recipe, the batch has at least half of each ink's exact share.
+19. After a save that was cut short, I see all of the change or none, and no read-only file is replaced.
 
 ## Other rules
 - The fabric is always asked for, and never assumed. A recipe with no swatch on that fabric isn't listed.
@@ -51,7 +52,7 @@
 - The hidden .json is enough to settle a save, even if the hidden .csv files have been deleted or spoiled. But it's those that show whether an edited sheet had the change. So if a save was of both sheets, the files are refused when an edited one has lost its hidden .csv files, or has none of the change that they say it got. It tells me to check both sheets and to delete the .json, and writes nothing.
 - If the disk fails again while a failed save is being taken back, it says so, and tells me to restart. That start has all of the change or none.
 - A save waits up to 5 seconds for another copy's to finish, and otherwise fails as busy.
-- A file that's read-only isn't replaced, even if its folder can be written.
+- A file that's read-only isn't replaced, by a start, `r` or a save, even if its folder can be written, or the program runs as root. If that keeps a cut-short save from being settled, I see the shop as it will be once it is, and every save fails, naming that file.
 - Escape cancels a question, or quits if there hasn't been a search yet.
 - A tub holds its recipe as recipes.csv has it now. So a changed or one-off mix needs a recipe name of its own, though it needs no swatch.
 - ΔE is shown to one decimal, and that number is called a match below 1.0, close below 3.0, near below 10.0, and otherwise far. The list's order goes by the unrounded ΔE, and ties keep the order of swatches.csv.

@@ -181,9 +181,7 @@ fn Replacement.text(self, version: Version) -> Str {
 // A failure names the printer's own file, and not a spare.
 fn Replacement.stage(self, folder: Path) {
   file = real_file(folder, @sheet)
-
-  // A rename would replace even a file that's read-only.
-  _ = io.open_to_write(file, create: false)
+  check_writable(file)
   for version in [Version.after, Version.before] {
     io.stage(file, @text(version), at: spare(folder, @sheet, version)) catch e {
       fail io.error(file, e.reason)
@@ -193,6 +191,7 @@ fn Replacement.stage(self, folder: Path) {
 
 fn Replacement.put(self, version: Version, folder: Path) {
   (file, from) = (real_file(folder, @sheet), spare(folder, @sheet, version))
+  check_writable(file)
   {
     if text_in(from) != @text(version) {
       io.remove(from, durable: false)
@@ -203,6 +202,12 @@ fn Replacement.put(self, version: Version, folder: Path) {
   } catch e {
     fail io.error(file, e.reason)
   }
+}
+
+// A rename would replace even a file that's read-only, and root can open one to write.
+fn check_writable(file: Path) {
+  opened = io.open_to_write(file, create: false)
+  if (file_details.metadata_of(opened).mode & 0o222) == 0 { fail io.error(file, :denied) }
 }
 
 // The version that a file has, or that it had when someone edited it.
