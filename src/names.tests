@@ -22,7 +22,7 @@ const tidy = Sheets {
   tubs: "tub,recipe,grams\nTop shelf,Pale Sky,250.5\nTop shelf 2,Très Bleu,10\n",
 }
 
-const spaces: List<Text> = [" ", "\u{a0}", "\u{202f}", "\u{2007}", "\u{2009}", "\u{3000}"]
+const spaces: List<Text> = [" ", "\t", "\u{a0}", "\u{202f}", "\u{2007}", "\u{2009}", "\u{3000}"]
 
 fn gap(edit rng: Rng, least: Int) -> Text {
   var run = ""
