@@ -1,6 +1,7 @@
 // Searches a shop that's far larger than a real one, for the largest amount. Nothing can be made,
 // so every tub is tried for every recipe. Then keeps the largest leftover, mixes all of it, and
-// takes both back. Then reads a delivery that makes every recipe, and a respelled fabric.
+// takes both back. Then reads a delivery that makes every recipe, a respelled fabric and a slip
+// in a recipe's name.
 import io
 import ./driver
 
@@ -41,9 +42,11 @@ fn main() {
     () => {
       io.save("shop/inks.csv", inks.replace(",5000", ",10000000"))
       io.save("shop/swatches.csv", swatches.replace("Fabric", "FABRIC"))
+      io.save("shop/recipes.csv", "{recipes}R 19999,Ink 1,5\n")
     },
     [
-      ("r", "Read the changes in inks.csv, swatches.csv"),
+      ("r", "Read the changes in inks.csv, recipes.csv, swatches.csv"),
+      ("", "Misspelled? R 19999 (recipes.csv, row 80002) has no swatch or tub"),
       ("", "20,000 recipes measured on FABRIC 0"),
       ("", "Yes, from a leftover"),
       ("r", "No file has changed"),
