@@ -1,7 +1,8 @@
 # Notes
 
 ## Open questions about the spec
-- Should `u` still take back an earlier mix or leftover once `r` has read a change? It doesn't for now, just as after a restart. Undo puts whole sheets back (rule 13), so it would wipe out the delivery that I'd just entered (rule 11).
+- Should `r` work in an opened recipe while "Nothing was saved… Press r to read it." shows there? For now it takes Escape first, since `r` is only offered in the list.
+- Should a tubs.csv with both `Top shelf` and `top  shelf`, which could be saved when spacing still counted, open anyway? For now it's refused as listing a tub twice, with the row, since they're the same name (rule 17) and may hold different recipes.
 
 ## Rules that must always hold
 1. A leftover is suggested only if adding ink to it reaches the recipe. I'm never asked to take an ink out, or to use more than the tub holds.
