@@ -5,12 +5,12 @@ import io
 import extra/term_ui as ui
 import extra/tui
 import ./app { App }
-import ./helpers { app_with, colored_rows, disk_with, mode_of, sample_folder }
+import ./helpers { app_with, colored_rows, disk_with, mode_of, sample }
 import ./sheets { Sheet, Sheets }
 import ./storage
 import ./view
 
-with Fs, Disk, FileInfo, FileControl = disk_with(sample_folder)
+with Fs, Disk, FileInfo, FileControl = disk_with(sample)
 
 const down = "\x1b[B"
 const home = "\x1b[H"
@@ -81,11 +81,11 @@ test "a mix is named, recorded and saved, and a restart gives the same list" {
   var run = start()
   run.open("Harbor Teal")
   run.press("x")
-  expect run.shows("750.0 g of Harbor Teal, from 265.5 g of A3") and files() == sample_folder
+  expect run.shows("750.0 g of Harbor Teal, from 265.5 g of A3") and files() == sample
   run.press("\r")
   expect run.rows().has("[green] Recorded 750.0 g of Harbor Teal")
   expect run.shows("Harbor Teal No: 66.2 g short of Green (using A1)")
-  expect files() == after_harbor_teal(sample_folder)
+  expect files() == after_harbor_teal(sample)
 
   // The line goes at the next key, even one that does nothing else.
   run.press("z")
@@ -97,12 +97,9 @@ test "a tub that's partly used stays, and an ink that isn't added keeps its cell
   var run = start()
   run.record("Brewery Teal")
   expect files() == Sheets {
-    ..sample_folder,
-    inks: sample_folder.inks
-      .replace("2200", "1995.0")
-      .replace("3100", "2950.0")
-      .replace("2600", "2585.0"),
-    tubs: sample_folder.tubs.replace("820", "440.0"),
+    ..sample,
+    inks: sample.inks.replace("2200", "1995.0").replace("3100", "2950.0").replace("2600", "2585.0"),
+    tubs: sample.tubs.replace("820", "440.0"),
   }
 
   expect run.highlighted().contains("Brewery Teal")
@@ -114,7 +111,7 @@ test "the way that's recorded is the chosen one" {
   run.press("{down.repeat(9)}x")
   expect run.shows("750.0 g of Brewery Teal, from base inks alone")
   run.press("\r")
-  expect files().tubs == sample_folder.tubs and files().inks.contains("Mixing White,8915.0\n")
+  expect files().tubs == sample.tubs and files().inks.contains("Mixing White,8915.0\n")
 }
 
 test "m stays on, and the list goes to the closest if its recipe drops out" {
@@ -167,11 +164,11 @@ test "if tubs.csv can't be saved, it says why, and nothing changes" {
   expect run.rows().has("[red] Nothing was saved: shop/tubs.csv: access is denied")
   run.press("z")
   expect run.rows().filter(row => not row.contains("Nothing was saved")) == listed
-  expect files() == sample_folder and not run.shows("u undo")
+  expect files() == sample and not run.shows("u undo")
 
   file_details.chmod("shop/tubs.csv", 0o644)
   run.record("Harbor Teal")
-  expect files() == after_harbor_teal(sample_folder) and not run.shows("Nothing was saved")
+  expect files() == after_harbor_teal(sample) and not run.shows("Nothing was saved")
 }
 
 test "browsing writes nothing, and works in a read-only folder" {
@@ -217,7 +214,7 @@ test "a tub of another recipe is refused, and one of this recipe is added to" {
   expect not run.shows("holds Seafoam")
   run.press("\r")
   expect run.shows("Kept 50.0 g of Harbor Teal in D1")
-  expect files() == Sheets { ..kept, tubs: "{sample_folder.tubs}D1,Harbor Teal,230.0\n" }
+  expect files() == Sheets { ..kept, tubs: "{sample.tubs}D1,Harbor Teal,230.0\n" }
 }
 
 test "a leftover's refusal says why, and can be corrected" {
@@ -229,7 +226,7 @@ test "a leftover's refusal says why, and can be corrected" {
   run.press("A3\r")
   expect run.shows("A3 would hold more than 10,000 kg") and Fs.changes_tried == 0
   run.press("{erase} D1 \r")
-  expect files().tubs == "{sample_folder.tubs}D1,Lagoon,10000000.0\n"
+  expect files().tubs == "{sample.tubs}D1,Lagoon,10000000.0\n"
 }
 
 test "the leftover is of the opened recipe, even if m now hides it" {
@@ -248,11 +245,11 @@ fn with_habits(text: Str) -> Text {
 
 test "a spreadsheet's own habits all stay" {
   run_as_written()
-  io.save("shop/inks.csv", with_habits(sample_folder.inks.replace("120", "0.12 kg")))
-  io.save("shop/tubs.csv", with_habits(sample_folder.tubs))
+  io.save("shop/inks.csv", with_habits(sample.inks.replace("120", "0.12 kg")))
+  io.save("shop/tubs.csv", with_habits(sample.tubs))
   var run = start()
   run.record("Harbor Teal")
-  mixed = after_harbor_teal(sample_folder)
+  mixed = after_harbor_teal(sample)
   expect files() == Sheets { ..mixed, inks: with_habits(mixed.inks), tubs: with_habits(mixed.tubs) }
 
   run.keep("Harbor Teal", "180", `Big; "blue"`)
@@ -269,7 +266,7 @@ test "undo names each change, and goes back to the start of the run" {
   run.keep("Harbor Teal", "180", "D1")
   run.keep("Harbor Teal", "0.05 kg", "a1")
   run.press("{erase}d1\r")
-  mixed = after_harbor_teal(sample_folder)
+  mixed = after_harbor_teal(sample)
   expect files().tubs == "{mixed.tubs}D1,Harbor Teal,230.0\n"
 
   for (name, left) in [
@@ -278,7 +275,7 @@ test "undo names each change, and goes back to the start of the run" {
       Sheets { ..mixed, tubs: "{mixed.tubs}D1,Harbor Teal,180.0\n" },
     ),
     ("leftover of 180.0 g of Harbor Teal in D1", mixed),
-    ("mix of 750.0 g of Harbor Teal", sample_folder),
+    ("mix of 750.0 g of Harbor Teal", sample),
   ] {
     expect run.shows("u undo")
     run.press("u")
@@ -299,10 +296,10 @@ test "an undo that's canceled or can't be saved is still there to make" {
   run.press("u{escape}")
   file_details.chmod("shop/tubs.csv", 0o444)
   run.press("u\r")
-  expect run.shows("Nothing was saved") and files() == after_harbor_teal(sample_folder)
+  expect run.shows("Nothing was saved") and files() == after_harbor_teal(sample)
   file_details.chmod("shop/tubs.csv", 0o644)
   run.press("u\r")
-  expect files() == sample_folder
+  expect files() == sample
 }
 
 test "at 80 by 24, all of the keys on offer can be read" {
@@ -354,7 +351,7 @@ test "r reads a new recipe and a new fabric, and m and the chosen recipe stay" {
   edit_by_hand(:recipes, "parts\n", "parts\nPool,Mixing White,60\nPool,Process Blue,40\n")
   io.save(
     "shop/swatches.csv",
-    "{sample_folder.swatches}Pool,Black cotton,48 -30 -9\nPool,Red poly,45 -20 -5\n",
+    "{sample.swatches}Pool,Black cotton,48 -30 -9\nPool,Red poly,45 -20 -5\n",
   )
   run.press("r")
   expect run.rows().has("[green] Read the changes in recipes.csv, swatches.csv")
@@ -442,11 +439,11 @@ test "a change can still be taken back after an r that's refused or finds nothin
   run.press("r")
   expect run.shows("No file has changed") and not run.shows("taken back")
   run.press("u\r")
-  expect files() == sample_folder
+  expect files() == sample
 }
 
 fn remove_black_cotton() {
-  kept = sample_folder.swatches.lines().filter(line => not line.contains("Black cotton"))
+  kept = sample.swatches.lines().filter(line => not line.contains("Black cotton"))
   io.save("shop/swatches.csv", kept.join("\n"))
 }
 
@@ -479,7 +476,7 @@ test "r is offered in an empty list, and can fill it again" {
 
   run.press("r")
   expect run.shows("0 recipes") and run.shows("r read")
-  Fs.files = disk_with(sample_folder).files
+  Fs.files = disk_with(sample).files
   run.press("rz")
   expect run.rows() == listed
   run.press(down)
@@ -496,12 +493,12 @@ test "a refused save says to press r, and after that the mix is recorded from th
   expect run.highlighted().starts_with("A2") and run.shows("A2 (Sky) 460.0 g")
   run.press("x\r")
   mixed = Sheets {
-    ..sample_folder,
-    inks: sample_folder.inks
+    ..sample,
+    inks: sample.inks
       .replace("Green,120", "Green,4838.7")
       .replace("2200", "2082.5")
       .replace("2600", "2588.8"),
-    tubs: sample_folder.tubs.replace("820", "360.0"),
+    tubs: sample.tubs.replace("820", "360.0"),
   }
 
   expect files() == mixed
@@ -526,24 +523,24 @@ test "however long the cell that r refuses, its row is named and the keys can be
 // Leaves the files as a kill would, once a mix of Harbor Teal has reached inks.csv alone.
 fn cut_a_save_short() {
   run_as_written()
-  mixed = after_harbor_teal(sample_folder)
+  mixed = after_harbor_teal(sample)
   for changes in 0..60 {
-    var disk = disk_with(sample_folder)
+    var disk = disk_with(sample)
     disk.snapshot_at = changes
-    with Fs, Disk, FileInfo, FileControl = edit disk { storage.save("shop", sample_folder, mixed) }
+    with Fs, Disk, FileInfo, FileControl = edit disk { storage.save("shop", sample, mixed) }
     Fs.files = disk.at_snapshot().files
     if io.read_text("shop/inks.csv") == mixed.inks { break }
   }
 
   expect io.read_text("shop/inks.csv") == mixed.inks
-  expect io.read_text("shop/tubs.csv") == sample_folder.tubs
+  expect io.read_text("shop/tubs.csv") == sample.tubs
 }
 
 test "r takes back another copy's save that was cut short, as a start does" {
   var run = start()
   cut_a_save_short()
   run.press("r")
-  expect run.shows("No file has changed") and io.read_text("shop/inks.csv") == sample_folder.inks
+  expect run.shows("No file has changed") and io.read_text("shop/inks.csv") == sample.inks
 }
 
 test "r gives a start's reason for half a save that can't be settled" {
@@ -573,7 +570,7 @@ test "a tub's name that's typed with other spacing is the same tub" {
   var run = start()
   run.keep("Harbor Teal", "100", "Top shelf")
   run.keep("Harbor Teal", "50", "top  shelf")
-  expect files().tubs == "{sample_folder.tubs}Top shelf,Harbor Teal,150.0\n"
+  expect files().tubs == "{sample.tubs}Top shelf,Harbor Teal,150.0\n"
 }
 
 test "a recipe with no swatch or tub is pointed out under the list, until it's mended" {
@@ -647,9 +644,9 @@ test "a save that was cut short is taken back without its hidden sheets, and sav
   cut_a_save_short()
   delete_hidden_sheets()
   if each(false, true) { run = start() } else { run.press("r") }
-  expect run.has_none_of_the_mix() and io.read_text("shop/inks.csv") == sample_folder.inks
+  expect run.has_none_of_the_mix() and io.read_text("shop/inks.csv") == sample.inks
   run.record("Harbor Teal")
-  expect files() == after_harbor_teal(sample_folder) and io.list_names("shop").size == 4
+  expect files() == after_harbor_teal(sample) and io.list_names("shop").size == 4
 }
 
 test "without its hidden sheets, and after an edit, it says what to check and what to delete" {
@@ -685,5 +682,5 @@ test "a sheet that's made read-only after a kill is left alone until it's writab
   file_details.chmod("shop/inks.csv", 0o644)
   run.press("r")
   run.record("Harbor Teal")
-  expect files() == after_harbor_teal(sample_folder) and io.list_names("shop").size == 4
+  expect files() == after_harbor_teal(sample) and io.list_names("shop").size == 4
 }

@@ -59,7 +59,8 @@ pub fn mode_of(file: Path) -> Int {
   (file_details.metadata(file, follow: true) else panic("there's no such file")).mode % 0o1000
 }
 
-pub const sample = Sheets {
+// Few enough inks and recipes to work a test's answers out by hand.
+pub const small_shop = Sheets {
   inks: """
     ink,grams
     White,5000
@@ -101,7 +102,8 @@ const sample_recipes: Str = embed "../sample/recipes.csv"
 const sample_swatches: Str = embed "../sample/swatches.csv"
 const sample_tubs: Str = embed "../sample/tubs.csv"
 
-pub const sample_folder = Sheets {
+// The folder sample/, which README.md has a new user copy.
+pub const sample = Sheets {
   inks: sample_inks,
   recipes: sample_recipes,
   swatches: sample_swatches,

@@ -2,10 +2,10 @@
 import sockets { FakeSignals }
 import system { FakeEnv, FakeLog, FakeStdin, FakeStdout }
 import unix { FakeTerminal }
-import ./helpers { disk_with, sample }
+import ./helpers { disk_with, small_shop }
 
 with Env = FakeEnv { vars: Map(), arguments: ["shop"] },
-  Fs, Disk, FileInfo, FileControl = disk_with(sample),
+  Fs, Disk, FileInfo, FileControl = disk_with(small_shop),
   Log = FakeLog.new(),
   Signals = FakeSignals.new(),
   Stdin = FakeStdin { input: [], stays_open: true },

@@ -5,7 +5,7 @@ import extra/tui
 import server/scenarios {
   HostProcess, becomes_true, read_file, start_command, wait, wait_for, write_file,
 }
-import ./helpers { sample }
+import ./helpers { small_shop }
 import ./main
 import ./sheets { Sheet, Sheets }
 
@@ -24,7 +24,7 @@ fn about_to_record() -> HostProcess {
 }
 
 // Harbor uses up this tub, so the mix changes two files.
-const stocked = Sheets { ..sample, tubs: "tub,recipe,grams\nT1,Sky,300\n" }
+const stocked = Sheets { ..small_shop, tubs: "tub,recipe,grams\nT1,Sky,300\n" }
 
 const mixed = Sheets {
   ..stocked,

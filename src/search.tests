@@ -1,9 +1,13 @@
-import ./helpers { sample }
+import ./helpers { small_shop }
 import ./sheets { Sheets }
 
 fn teal_on(fabric: Str, batch: Batch) -> Search {
   wanted = Wanted { name: "teal", color: color.parse_wanted("teal") else panic("that's a color") }
-  Search.new(Frozen.of(sample.to_shop()), Job { wanted, batch, fabric }, is_makeable_only: false)
+  Search.new(
+    Frozen.of(small_shop.to_shop()),
+    Job { wanted, batch, fabric },
+    is_makeable_only: false,
+  )
 }
 
 fn Search.names(self) -> List<Text> {
@@ -61,9 +65,9 @@ test "in an edited shop, the recipe of the same name stays selected, whatever it
   var search = teal_on("Black", 500)
   search.selected = 2
   search.read(Sheets {
-    ..sample,
-    recipes: sample.recipes.replace("parts\n", "parts\nPool,Blue,1\n").replace("Sky", "SKY"),
-    swatches: "{sample.swatches}\nPool,Black,#008080",
+    ..small_shop,
+    recipes: small_shop.recipes.replace("parts\n", "parts\nPool,Blue,1\n").replace("Sky", "SKY"),
+    swatches: "{small_shop.swatches}\nPool,Black,#008080",
   })
 
   expect search.names() == ["Pool", "Lagoon", "Harbor", "SKY", "Rose"] and search.selected == 3
@@ -76,13 +80,13 @@ test "the closest is selected if an edit renames the recipe, drops its swatch or
   expect search.names() == ["Harbor", "Sky", "Rose"]
   search.read(match each(0..3) {
     0 => Sheets {
-      ..sample,
-      recipes: sample.recipes.replace("Rose", "Blush"),
-      swatches: sample.swatches.replace("Rose", "Blush"),
-      tubs: sample.tubs.replace("Rose", "Blush"),
+      ..small_shop,
+      recipes: small_shop.recipes.replace("Rose", "Blush"),
+      swatches: small_shop.swatches.replace("Rose", "Blush"),
+      tubs: small_shop.tubs.replace("Rose", "Blush"),
     }
-    1 => Sheets { ..sample, swatches: sample.swatches.replace("Rose,Black", "Rose,White") }
-    else => Sheets { ..sample, inks: sample.inks.replace("Red,1000", "Red,0") }
+    1 => Sheets { ..small_shop, swatches: small_shop.swatches.replace("Rose,Black", "Rose,White") }
+    else => Sheets { ..small_shop, inks: small_shop.inks.replace("Red,1000", "Red,0") }
   })
 
   expect search.selected == 0 and search.names()[0] == "Harbor" and search.is_makeable_only
@@ -90,8 +94,8 @@ test "the closest is selected if an edit renames the recipe, drops its swatch or
 
 test "the fabric matches whatever its case, and no other takes its place" {
   var search = teal_on("Black", 500)
-  search.read(Sheets { ..sample, swatches: sample.swatches.replace("Black", "Black mesh") })
+  search.read(Sheets { ..small_shop, swatches: small_shop.swatches.replace("Black", "Black mesh") })
   expect search.job.fabric == "Black" and search.names().is_empty()
-  search.read(Sheets { ..sample, swatches: sample.swatches.replace("Black", "BLACK") })
+  search.read(Sheets { ..small_shop, swatches: small_shop.swatches.replace("Black", "BLACK") })
   expect search.job.fabric == "BLACK" and search.names() == ["Lagoon", "Harbor", "Sky", "Rose"]
 }

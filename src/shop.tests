@@ -1,4 +1,4 @@
-import ./helpers { sample }
+import ./helpers { small_shop }
 import ./sheets { Sheets }
 import ./shelf
 
@@ -33,9 +33,10 @@ test "a fabric with no swatches has no results" { expect ranking("Navy").is_empt
 
 expect grays.fabrics() == [("White", 2), ("Black", 4)]
 
-// Records 500 g of the sample's Harbor, and returns the weights of the inks and tubs that are left.
+// Records 500 g of the small shop's Harbor, and returns the weights of the inks and tubs that are
+// left.
 fn left_after_harbor(tubs: Str, tub: Size?) -> (List<Text>, List<Text>) {
-  var stocked = Sheets { ..sample, tubs: "tub,recipe,grams\n{tubs}" }.to_shop()
+  var stocked = Sheets { ..small_shop, tubs: "tub,recipe,grams\n{tubs}" }.to_shop()
   ways = shelf.ways(stocked, stocked.recipes[0].formula, 500)
   way = ways.first_where(way => way.tub == tub) else panic("that tub doesn't fit")
   stocked.take_out(way.plan, way.tub)
@@ -58,11 +59,11 @@ test "a tub that's used up is removed, but not one that was empty already" {
     == ["A 0.0", "C 5.0", "D 6.0"]
 }
 
-// Puts away some of the sample's Harbor, and returns the tubs. No ink may change, and nor may any
-// tub if it's refused.
+// Puts away some of the small shop's Harbor, and returns the tubs. No ink may change, and nor may
+// any tub if it's refused.
 fn tubs_after(weight: Batch, name: Str) -> List<Text> {
   tubs = "tub,recipe,grams\nÄ1,Harbor,9999 kg\nB1,Sky,0.1\nC1,Sky,0"
-  before = Sheets { ..sample, tubs }.to_shop()
+  before = Sheets { ..small_shop, tubs }.to_shop()
   var stocked = copy before
   at = stocked.put_away(0, weight, name) catch refusal {
     expect stocked == before

@@ -2,15 +2,15 @@ import sim
 import system { FakeDisk }
 import tasks
 import ./books { Books }
-import ./helpers { disk_with, mode_of, sample }
+import ./helpers { disk_with, mode_of, small_shop }
 
-with Fs, Disk, FileInfo, FileControl = disk_with(sample)
+with Fs, Disk, FileInfo, FileControl = disk_with(small_shop)
 
 // As after a mix that uses up a tub, which changes two files.
 const mixed = Sheets {
-  ..sample,
-  inks: sample.inks.replace("5000", "4850.0"),
-  tubs: sample.tubs.replace("\nSky tub,Sky,400", ""),
+  ..small_shop,
+  inks: small_shop.inks.replace("5000", "4850.0"),
+  tubs: small_shop.tubs.replace("\nSky tub,Sky,400", ""),
 }
 
 fn has_only_the_sheets() -> Bool {
@@ -20,7 +20,7 @@ fn has_only_the_sheets() -> Bool {
 test "a save changes the files, keeps their modes and leaves nothing else" {
   run_as_written()
   file_details.chmod("shop/tubs.csv", 0o640)
-  save("shop", sample, mixed)
+  save("shop", small_shop, mixed)
   expect load("shop") == mixed and has_only_the_sheets()
   expect mode_of("shop/tubs.csv") == 0o640
 }
@@ -29,7 +29,7 @@ test "a sheet that's a link stays one" {
   run_as_written()
   io.rename("shop/inks.csv", "shop/2027.csv")
   file_details.make_symlink("2027.csv", "shop/inks.csv")
-  save("shop", sample, mixed)
+  save("shop", small_shop, mixed)
   expect load("shop") == mixed and io.read_text("shop/2027.csv") == mixed.inks
 }
 
@@ -38,13 +38,13 @@ test "nothing is written if any file has changed, even one that the save isn't a
   sheet = each(Sheet.all)
   name = "shop/{sheet.file()}"
   match each(0..3) {
-    0 => Fs.files[name] = concat([sample.text(sheet), "\n"])
+    0 => Fs.files[name] = concat([small_shop.text(sheet), "\n"])
     1 => Fs.files[name] = [0xff]
     else => _ = Fs.files.swap_remove(name)
   }
 
   files = copy Fs.files
-  expect save("shop", sample, mixed) fails Unsaved.changed(named) and named == sheet
+  expect save("shop", small_shop, mixed) fails Unsaved.changed(named) and named == sheet
   expect Fs.files == files
 }
 
@@ -52,15 +52,15 @@ test "nothing is saved if a file or the folder is read-only" {
   run_as_written()
   file_details.chmod("shop/{each("inks.csv", "tubs.csv")}", 0o444)
   if each(false, true) { file_details.chmod("shop", 0o555) }
-  expect save("shop", sample, mixed) fails Unsaved.failed(io.Error { reason: :denied, .. })
-  expect load("shop") == sample and has_only_the_sheets()
+  expect save("shop", small_shop, mixed) fails Unsaved.failed(io.Error { reason: :denied, .. })
+  expect load("shop") == small_shop and has_only_the_sheets()
 }
 
 test "a full disk leaves the files as they were" {
   run_as_written()
   Fs.free_bytes = each(0, 60, 120, 170)
-  expect save("shop", sample, mixed) fails Unsaved.failed(io.Error { reason: :full, .. })
-  expect load("shop") == sample and has_only_the_sheets()
+  expect save("shop", small_shop, mixed) fails Unsaved.failed(io.Error { reason: :full, .. })
+  expect load("shop") == small_shop and has_only_the_sheets()
 }
 
 test "whichever call fails, the files are as the save says, and it can be tried again" {
@@ -68,7 +68,7 @@ test "whichever call fails, the files are as the save says, and it can be tried 
   at = each(0..200)
   Fs.failing_calls = [at]
   is_saved = {
-    save("shop", sample, mixed)
+    save("shop", small_shop, mixed)
     true
   } catch _ {
     false
@@ -77,8 +77,8 @@ test "whichever call fails, the files are as the save says, and it can be tried 
   if at == 199 { expect not Fs.failing_calls.is_empty() }  // So no call was left out.
 
   Fs.failing_calls = []
-  expect load("shop") == if is_saved { mixed } else { sample }
-  if not is_saved { save("shop", sample, mixed) }
+  expect load("shop") == if is_saved { mixed } else { small_shop }
+  if not is_saved { save("shop", small_shop, mixed) }
   expect load("shop") == mixed
 }
 
@@ -86,37 +86,37 @@ test "the files are put back even if syncs go on failing" {
   run_as_written()
   Fs.syncs_before_failure = each(0..20)
   is_saved = {
-    save("shop", sample, mixed)
+    save("shop", small_shop, mixed)
     true
   } catch _ {
     false
   }
 
-  expect load("shop") == if is_saved { mixed } else { sample }
+  expect load("shop") == if is_saved { mixed } else { small_shop }
 }
 
 test "a save isn't said to have been taken back if a power cut could bring it back" {
   run_as_written()
   Fs.syncs_before_failure = each(0..20)
-  save("shop", sample, mixed) catch why {
+  save("shop", small_shop, mixed) catch why {
     Fs.syncs_before_failure = none
     Fs.restart(each(0..10))
-    expect why is :not_taken_back(_) or load("shop") == sample
+    expect why is :not_taken_back(_) or load("shop") == small_shop
   }
 }
 
 test "while another copy is stuck in a save, a start still works, and a save gives up" {
   run_as_written()
   _lock = io.lock("shop/")
-  expect save("shop", sample, mixed) fails Unsaved.failed(io.Error { reason: :busy, .. })
-  expect load("shop") == sample and has_only_the_sheets()
+  expect save("shop", small_shop, mixed) fails Unsaved.failed(io.Error { reason: :busy, .. })
+  expect load("shop") == small_shop and has_only_the_sheets()
 }
 
 test "of two copies that save at once, one is saved and the other is told of the change" {
-  other = Sheets { ..sample, tubs: "{sample.tubs}\nNew tub,Sky,5.0" }
+  other = Sheets { ..small_shop, tubs: "{small_shop.tubs}\nNew tub,Sky,5.0" }
   outcomes = simulate(only: [], () => tasks.map([mixed, other], wanted => {
     {
-      save("shop", sample, wanted)
+      save("shop", small_shop, wanted)
       "saved"
     } catch why {
       if why is :changed(_) { "changed" } else { "failed" }
@@ -132,36 +132,36 @@ fn kill_a_save() {
   run_as_written()
   changes = each(0..60)
   Fs.snapshot_at = changes
-  save("shop", sample, mixed)
+  save("shop", small_shop, mixed)
   if changes == 59 { expect not Fs.has_snapshot() }  // So no change was left out.
   if Fs.has_snapshot() { Fs.files = Fs.at_snapshot().files }
 }
 
 // The text of the files, as a spreadsheet would find them.
 fn on_disk() -> Sheets {
-  Sheets { ..sample, inks: read("shop", :inks), tubs: read("shop", :tubs) }
+  Sheets { ..small_shop, inks: read("shop", :inks), tubs: read("shop", :tubs) }
 }
 
 test "after a kill, the next start has all of the change or none, and can save" {
   kill_a_save()
   found = load("shop")
-  expect (found == sample or found == mixed) and on_disk() == found
-  save("shop", found, sample)
-  expect on_disk() == sample and not io.exists(journal("shop"))
+  expect (found == small_shop or found == mixed) and on_disk() == found
+  save("shop", found, small_shop)
+  expect on_disk() == small_shop and not io.exists(journal("shop"))
 }
 
 test "after a kill, a start in a read-only folder has all of the change or none" {
   kill_a_save()
   file_details.chmod("shop", 0o555)
   found = load("shop")
-  expect found == sample or found == mixed
+  expect found == small_shop or found == mixed
 }
 
 test "after a kill, a copy that was already running doesn't build on half of the change" {
   kill_a_save()
-  other = Sheets { ..sample, inks: sample.inks.replace("Red,1000", "Red,5.0") }
+  other = Sheets { ..small_shop, inks: small_shop.inks.replace("Red,1000", "Red,5.0") }
   is_saved = {
-    save("shop", sample, other)
+    save("shop", small_shop, other)
     true
   } catch _ {
     false
@@ -185,12 +185,13 @@ test "an edit after a kill is kept, with all of the change or none" {
   sheet = each(Sheet.inks, Sheet.tubs)
   edit_by_hand(sheet)
   found = load("shop")
-  expect (found == add_row(sample, sheet) or found == add_row(mixed, sheet)) and on_disk() == found
+  expect (found == add_row(small_shop, sheet) or found == add_row(mixed, sheet))
+    and on_disk() == found
 }
 
 test "if both files are edited after a kill, neither is replaced, and half a change is reported" {
   kill_a_save()
-  is_half_saved = on_disk() != sample and on_disk() != mixed
+  is_half_saved = on_disk() != small_shop and on_disk() != mixed
   for sheet in [Sheet.inks, Sheet.tubs] { edit_by_hand(sheet) }
   edited = on_disk()
   if is_half_saved {
@@ -207,9 +208,9 @@ const saved_sheets = [Sheet.inks, Sheet.tubs]
 fn kill_a_save_after(replaced: Int) {
   run_as_written()
   for changes in 0..60 {
-    var disk = disk_with(sample)
+    var disk = disk_with(small_shop)
     disk.snapshot_at = changes
-    with Fs, Disk, FileInfo, FileControl = edit disk { save("shop", sample, mixed) }
+    with Fs, Disk, FileInfo, FileControl = edit disk { save("shop", small_shop, mixed) }
     Fs.files = disk.at_snapshot().files
     count = saved_sheets.count(sheet => holds("shop", sheet, mixed.text(sheet)))
     if count == replaced and io.exists(journal("shop")) { return }
@@ -239,7 +240,7 @@ fn spoil_some_spares() -> Bool {
 // Edits any of the two sheets. Returns all four as they'd then be with none of the change, and with
 // all of it.
 fn edit_some_sheets() -> (Sheets, Sheets) {
-  var without = sample, with_it = mixed
+  var without = small_shop, with_it = mixed
   for sheet in saved_sheets.filter(_ => each(false, true)) {
     edit_by_hand(sheet)
     (without, with_it) = (add_row(without, sheet), add_row(with_it, sheet))
@@ -255,7 +256,7 @@ test "whatever becomes of the hidden sheets, there's all of the change or none, 
   files = copy Fs.files
   if Books.load("shop") fails why {
     // It may refuse only if there's an edit to each sheet, or an edit and a spoiled spare.
-    edits = saved_sheets.count(sheet => without.text(sheet) != sample.text(sheet))
+    edits = saved_sheets.count(sheet => without.text(sheet) != small_shop.text(sheet))
     expect edits == 2 or (edits == 1 and is_spoiled)
     expect "{why}".contains("delete {journal_name}") and Fs.files == files
     io.remove(journal("shop"))
@@ -303,7 +304,7 @@ test "after any kill, a read-only sheet is never replaced, and nothing is saved 
 test "a change to one sheet is whole in any case, so it's never refused" {
   run_as_written()
   Fs.snapshot_at = each(0..40)
-  save("shop", sample, Sheets { ..sample, tubs: mixed.tubs })
+  save("shop", small_shop, Sheets { ..small_shop, tubs: mixed.tubs })
   Fs.files = Fs.at_snapshot().files
   _ = spoil_some_spares()
   edit_by_hand(:tubs)
@@ -319,14 +320,14 @@ test "a start that's killed as it settles a save with no hidden sheets leaves it
   _ = load("shop")
   if changes == 39 { expect not Fs.has_snapshot() }  // So no change was left out.
   Fs.files = Fs.at_snapshot().files
-  expect load("shop") == sample and on_disk() == sample
+  expect load("shop") == small_shop and on_disk() == small_shop
 }
 
 test "after a power cut, the next start has all of the change or none, and all if it was saved" {
   run_as_written()
   Fs.power_loss_after = each(0..60)
   is_saved = {
-    save("shop", sample, mixed)
+    save("shop", small_shop, mixed)
     true
   } catch _ {
     false
@@ -334,7 +335,7 @@ test "after a power cut, the next start has all of the change or none, and all i
 
   Fs.restart(each(0..10))
   found = load("shop")
-  expect found == mixed or (found == sample and not is_saved)
+  expect found == mixed or (found == small_shop and not is_saved)
 }
 
 test "whatever fails, in a save or in the start after it, there's all of the change or none" {
@@ -343,5 +344,5 @@ test "whatever fails, in a save or in the start after it, there's all of the cha
   }))
 
   found = load("shop")
-  expect (found == sample or found == mixed) and on_disk() == found
+  expect (found == small_shop or found == mixed) and on_disk() == found
 }

@@ -1,6 +1,6 @@
 // A Session runs the view with no terminal.
 import io
-import ./helpers { app_with, colored_rows, sample, sample_folder }
+import ./helpers { app_with, colored_rows, small_shop, sample }
 import ./mix
 import ./sheets { Sheets }
 
@@ -14,7 +14,7 @@ fn render(edit session: ui.Session, edit state: App) -> tui.Frame {
 
 // Returns the text on the screen after these groups of keys, with one space between words.
 fn screen_after(groups: [Str]) -> Text {
-  var state = app_with(sample), session = ui.Session.new((80, 24)), screen = ""
+  var state = app_with(small_shop), session = ui.Session.new((80, 24)), screen = ""
   for keys in groups {
     session.send_keys(keys)
     screen = render(edit session, edit state).text()
@@ -50,7 +50,7 @@ test "a recipe that was only measured on white is listed only for white" {
 
 // Returns the session and the screen after these keys.
 fn play(keys: Str) -> (ui.Session, tui.Frame) {
-  var state = app_with(sample), session = ui.Session.new((80, 24))
+  var state = app_with(small_shop), session = ui.Session.new((80, 24))
   session.send_keys(keys)
   frame = render(edit session, edit state)
   (session, frame)
@@ -118,7 +118,7 @@ test "w grows the batch until it takes the whole tub" {
 
 // Harbor's swatch on white is both its first and the perfect match.
 const two_fabrics = Sheets {
-  ..sample,
+  ..small_shop,
   swatches: """
     recipe,fabric,color
     Harbor,White,#008080
@@ -168,24 +168,24 @@ test "a way says yes only if nothing is in its way" {
       "[red] No: 200.0 g short of Blue, +1 more",
     ),
   ] {
-    rows = rows_after(sample, "{open_harbor}a{amount}\r")
+    rows = rows_after(small_shop, "{open_harbor}a{amount}\r")
     expect rows.has("Sky tub (Sky) {from_tub}") and rows.has("Base inks alone {fresh}")
   }
 }
 
 test "an ink that's too little to weigh is named in the list, the ways and the sheet" {
-  expect rows_after(sample, "{open_harbor}a0.1\r{escape}")
+  expect rows_after(small_shop, "{open_harbor}a0.1\r{escape}")
     .any(row => row.ends_with("Harbor [red] No: too little Blue to weigh, +1 more"))
 
-  rows = rows_after(sample, "{open_harbor}a0.3\r")
+  rows = rows_after(small_shop, "{open_harbor}a0.3\r")
   expect rows.has("Base inks alone [red] No: too little Green to weigh")
   expect rows.has("Green 0.0 g 0.3 g [red] under 0.1 g: mix more")
 }
 
 test "README's job opens Harbor Teal, which keeps its own weights once it can't be made" {
-  expect rows_after(sample_folder, "teal\r750\r{down}\r\r")[1].starts_with("Harbor Teal: ")
+  expect rows_after(sample, "teal\r750\r{down}\r\r")[1].starts_with("Harbor Teal: ")
 
-  rows = rows_after(sample_folder, "teal\r750\r{down}\rm\ra1100\r{down.repeat(9)}")
+  rows = rows_after(sample, "teal\r750\r{down}\rm\ra1100\r{down.repeat(9)}")
   expect rows[0].ends_with("on Black cotton") and rows[1].starts_with("Harbor Teal: ")
   expect rows.has("Mixing White 506.0 g 506.0 g 9,200.0 g on the shelf")
   expect rows.has("Process Blue 341.0 g 847.0 g 2,200.0 g on the shelf")
@@ -201,16 +201,15 @@ test "the list gives the smallest shortage, and the tub that it's from" {
     ("10 kg", "Harbor Teal [red] No: 695.0 g short of Process Blue, +1 more (using A2)"),
     ("750", "Harbor Teal [green] Yes, from a leftover"),
   )
-  expect rows_at((120, 40), sample_folder, "teal\r{amount}\r{down}\r")
-    .any(row => row.ends_with(ending))
+  expect rows_at((120, 40), sample, "teal\r{amount}\r{down}\r").any(row => row.ends_with(ending))
 }
 
 test "at 80 columns a reason wraps with its tub, and each recipe can still be scrolled to" {
-  rows = rows_at((80, 24), sample_folder, "teal\r10 kg\r{down}\r")
+  rows = rows_at((80, 24), sample, "teal\r10 kg\r{down}\r")
   expect rows[3].contains("Harbor Teal [red] No: 695.0 g short of Process Blue,")
   expect rows[4].starts_with("[red] +1 more (using A2)")
 
-  var state = app_with(sample_folder), session = ui.Session.new((80, 24))
+  var state = app_with(sample), session = ui.Session.new((80, 24))
   session.send_keys("teal\r10 kg\r{down}\r")
   for at in 0..13 {
     frame = render(edit session, edit state)
@@ -223,7 +222,7 @@ test "at 80 columns a reason wraps with its tub, and each recipe can still be sc
 
 // Returns the rows of Harbor Teal's ways, and those of the sheet that it opens at.
 fn harbor_teal_in(amount: Str) -> (List<Text>, List<Text>) {
-  rows = rows_at((120, 40), sample_folder, "teal\r{amount}\r{down}\r\r")
+  rows = rows_at((120, 40), sample, "teal\r{amount}\r{down}\r\r")
   ways = rows.find("Start from Uses Can it be made?") else panic("there are no ways")
   sheet = rows.find("Ingredient Add Scale reads") else panic("there's no sheet")
   (copy rows[ways + 1..sheet - 1], copy rows[sheet + 1..rows.size - 1])
@@ -251,7 +250,7 @@ test "a way that's short of several inks goes by their total" {
   expect harbor_teal_in("10 kg").0.map(row => Text(row.cut(' ').0))
     == ["A2", "A3", "A1", "B2", "Base"]
 
-  stocked = sample_folder.to_shop()
+  stocked = sample.to_shop()
   expect shelf.ways(stocked, stocked.recipes[0].formula, 10_000).map(way => way.lack)
     == [27_250, 27_707, 28_928, 29_300, 29_300]
 }
@@ -275,25 +274,25 @@ test "the closeness word goes by the ΔE that's shown, in the list and in an ope
     ("57.1 -28 -10", "10.0", "far"),
   )
   keys = "{typed}\r100\r{down}\r"
-  listed = rows_after(sample_folder, keys)[3..]
+  listed = rows_after(sample, keys)[3..]
   at = listed.find_where(row => row.contains("Harbor Teal")) else panic("it isn't listed")
   expect listed[at].contains(" {shown} {word} Harbor Teal ")
-  expect rows_after(sample_folder, "{keys}{down.repeat(at)}\r")[1]
+  expect rows_after(sample, "{keys}{down.repeat(at)}\r")[1]
     .starts_with("Harbor Teal: ΔE {shown}, {word}")
 }
 
 test "a reading that rounds to zero has no minus sign, whether it's typed or a swatch's" {
   (typed, shown) =
     each(("50 -0.01 -0.04", "L 50.0 a 0.0 b 0.0"), ("50 -0.06 0", "L 50.0 a -0.1 b 0.0"))
-  expect rows_after(sample_folder, typed).any(row => row.ends_with(shown))
-  expect rows_after(sample_folder, "{typed}\r100\r{down}\r\r")[2].ends_with("{shown} wanted")
+  expect rows_after(sample, typed).any(row => row.ends_with(shown))
+  expect rows_after(sample, "{typed}\r100\r{down}\r\r")[2].ends_with("{shown} wanted")
 
-  gray = Sheets { ..sample, swatches: "recipe,fabric,color\nSky,Black,{typed}" }
+  gray = Sheets { ..small_shop, swatches: "recipe,fabric,color\nSky,Black,{typed}" }
   expect rows_after(gray, "teal\r100\r\r\r")[3].ends_with("{shown} measured on Black")
 }
 
 test "in a short window, the last weight can be scrolled to" {
-  var state = app_with(sample), session = ui.Session.new((80, 15))
+  var state = app_with(small_shop), session = ui.Session.new((80, 15))
   session.send_keys(open_harbor)
   screen = render(edit session, edit state).text()
   expect screen.contains("in 4 steps (Tab and arrows scroll)") and not screen.contains("Green")
@@ -303,7 +302,7 @@ test "in a short window, the last weight can be scrolled to" {
 
 // Puts these words in front of the name of each ink, recipe, fabric and tub.
 fn with_longer_names(words: Str) -> Sheets {
-  var texts = sample
+  var texts = small_shop
   for name in [
     "White", "Blue", "Green", "Red", "Harbor", "Lagoon", "Sky", "Rose", "Black", "Pink",
   ] {
@@ -333,7 +332,7 @@ test "inks whose names differ only at the end can be told apart on the sheet" {
 }
 
 test "a shortage in the sample shop names its ink in full at 80 columns" {
-  rows = rows_at((80, 24), sample_folder, "teal\r25kg\r{down}\r\r")
+  rows = rows_at((80, 24), sample, "teal\r25kg\r{down}\r\r")
   expect not rows.any(row => row.contains("…"))
 }
 
@@ -362,19 +361,19 @@ test "the sheet says that it scrolls just when some of it is out of sight" {
 }
 
 test "wrapping leaves room for the weights in a narrow window" {
-  expect rows_at((each(40..80), 24), sample, open_harbor)
+  expect rows_at((each(40..80), 24), small_shop, open_harbor)
     .any(row => row.contains("300.0 g 300.0 g"))
 }
 
 test "another way's sheet starts at its first step, though the last one was scrolled" {
-  var state = app_with(sample), session = ui.Session.new((80, 15))
+  var state = app_with(small_shop), session = ui.Session.new((80, 15))
   session.send_keys("{open_harbor}{down}\t{down}{down}\t\x1b[A")
   expect colored_rows(render(edit session, edit state)).any(row => row.contains("stays in the tub"))
 }
 
 test "whatever was pressed before, a new sheet starts at its first step" (choices: List<u8>) {
   keys = [down, "\x1b[A", "\t", "\t{down}{down}\t", "w", "a400\r", "a900\r"]
-  var state = app_with(sample), session = ui.Session.new((100, 15))
+  var state = app_with(small_shop), session = ui.Session.new((100, 15))
   var shown: mix.Mix? = none
   session.send_keys(open_harbor)
   for choice in choices.first_items(30) {
@@ -401,7 +400,7 @@ test "whatever is pressed, at any size, black never shows white's results" (
   rows: u8,
 ) {
   keys = [down, "\x1b[A", "\r", escape, "\t", "m", "w", "a0.1\r", "a9000kg\r", "cred\r", "f", "a"]
-  var state = app_with(sample), session = ui.Session.new((80, 24))
+  var state = app_with(small_shop), session = ui.Session.new((80, 24))
   session.send_keys(teal_on_black)
   _ = render(edit session, edit state)
   session.resize((columns, rows % 60))
@@ -415,11 +414,11 @@ test "whatever is pressed, at any size, black never shows white's results" (
 }
 
 test "a slip in any row of a recipe is pointed out, by the row that a spreadsheet shows" {
-  var lines = sample_folder.recipes.lines().map(line => Text(line))
+  var lines = sample.recipes.lines().map(line => Text(line))
   at = each(1..lines.size)
   lines[at] = "X{lines[at]}"
   (gap, row) = each(("\n", at + 1), ("\n,,\n", 2 * at + 1))
-  rows = rows_after(Sheets { ..sample_folder, recipes: lines.join(gap) }, "teal\r750\r{down}\r")
+  rows = rows_after(Sheets { ..sample, recipes: lines.join(gap) }, "teal\r750\r{down}\r")
   expect rows.has(
     "Misspelled? {lines[at].cut(',').0} (recipes.csv, row {row}) has no swatch or tub"
   )
@@ -434,7 +433,7 @@ test "at 80 by 24, why a save failed can be read after any key, and so can all o
   )
 
   // A huge tub makes the keys their longest, and a stray recipe adds a line to the list.
-  var texts = sample
+  var texts = small_shop
   texts.tubs = texts.tubs.replace("400", "3000 kg")
   texts.recipes.add("\nStray {"word ".repeat(each(0, 250, 2000))},Red,1")
   var state = app_with(texts), session = ui.Session.new((80, 24))
@@ -451,11 +450,11 @@ test "at 80 by 24, why a save failed can be read after any key, and so can all o
 
 // Mist has 0.04 g of Black in 100 g. D1 would bring 0.001 g of that, and B2 all of it.
 const misty = Sheets {
-  ..sample_folder,
-  recipes: sample_folder.recipes
+  ..sample,
+  recipes: sample.recipes
     + "Mist,Mixing White,99.96\nMist,Black,0.04\nSnow,Mixing White,99.999\nSnow,Black,0.001\n",
-  swatches: "{sample_folder.swatches}Mist,Black cotton,90 0 0\n",
-  tubs: "{sample_folder.tubs}D1,Snow,100\n",
+  swatches: "{sample.swatches}Mist,Black cotton,90 0 0\n",
+  tubs: "{sample.tubs}D1,Snow,100\n",
 }
 
 const find_mist = "90 0 0\r100\r{down}\r"
