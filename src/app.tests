@@ -2,71 +2,21 @@
 // sample on a fake disk.
 import file_details
 import io
-import extra/term_ui as ui
-import extra/tui
-import ./app { App }
-import ./helpers { app_with, colored_rows, disk_with, mode_of, sample }
+import ./helpers { disk_with, mode_of, sample }
+import ./keys { down, erase, escape, home }
+import ./runs { Run, play }
 import ./sheets { Sheet, Sheets }
 import ./storage
-import ./view
 
 with Fs, Disk, FileInfo, FileControl = disk_with(sample)
-
-const down = "\x1b[B"
-const home = "\x1b[H"
-const erase = "\x15"  // Ctrl-U
-const escape = "\x1b"
-
-// One run of the program.
-type Run { state: App, session: ui.Session }
 
 // Starts on the files as they are, and searches for 750 g of teal on Black cotton.
 fn start() -> Run {
   run_as_written()
-  var run = Run { state: app_with(files()), session: ui.Session.new((80, 24)) }
-  run.press("teal\r750\r{down}\r")
-  run
+  play(files(), "teal\r750\r{down}\r")
 }
 
 fn files() -> Sheets { storage.load("shop") }
-
-fn Run.frame(edit self) -> tui.Frame {
-  @session.render((edit provider) => with ui.View = edit provider { view.show(edit @state) })
-}
-
-fn Run.press(edit self, keys: Str) {
-  @session.send_keys(keys)
-  _ = @frame()
-}
-
-fn Run.rows(edit self) -> List<Text> { colored_rows(@frame()) }
-
-// Rows are joined, so that this finds a line that wraps.
-fn Run.shows(edit self, text: Str) -> Bool {
-  @rows().join(" ").replace("[green] ", "").replace("[red] ", "").contains(text)
-}
-
-fn Run.highlighted(edit self) -> Text { ui.highlighted_text(@frame()) }
-
-fn Run.open(edit self, recipe: Str) {
-  @press(home)
-  for _ in 0..20 {
-    if not @highlighted().contains(recipe) { @press(down) }
-  }
-
-  @press("\r")
-  expect @shows("{recipe}: ΔE")
-}
-
-fn Run.record(edit self, recipe: Str) {
-  @open(recipe)
-  @press("x\r")
-}
-
-fn Run.keep(edit self, recipe: Str, weight: Str, tub: Str) {
-  @open(recipe)
-  @press("l{weight}\r{tub}\r")
-}
 
 fn after_harbor_teal(texts: Sheets) -> Sheets {
   inks = texts.inks
@@ -89,7 +39,7 @@ test "a mix is named, recorded and saved, and a restart gives the same list" {
 
   // The line goes at the next key, even one that does nothing else.
   run.press("z")
-  var restarted = start()
+  restarted = start()
   expect run.rows().map(row => row.replace(" u undo", "")) == restarted.rows()
 }
 
@@ -340,7 +290,7 @@ test "r reads a delivery, stays on its recipe and writes nothing" {
   expect Fs.changes_tried == changes
 
   run.press("z")
-  var restarted = start()
+  restarted = start()
   expect run.rows() == restarted.rows()
 }
 
@@ -372,7 +322,7 @@ test "a fabric that's been respelled is still the job's, for a new color and in 
   var run = start()
   edit_by_hand(:swatches, "Black cotton", "BLACK Cotton")
   run.press("r{each("", "cteal\r", "f\r")}z")
-  var restarted = start()
+  restarted = start()
   expect run.rows() == restarted.rows() and run.shows("13 recipes measured on BLACK Cotton")
 }
 
@@ -574,7 +524,7 @@ test "a tub's name that's typed with other spacing is the same tub" {
 }
 
 test "a recipe with no swatch or tub is pointed out under the list, until it's mended" {
-  var tidy = start()
+  tidy = start()
   expect not tidy.shows("Misspelled?")
 
   edit_by_hand(:recipes, "Harbor Teal,Green", "Harbour Teal,Green")

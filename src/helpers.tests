@@ -1,9 +1,6 @@
 // What several modules' tests share.
 import file_details
 import system { FakeDisk }
-import extra/tui { Frame, Run }
-import ./app { App }
-import ./books { Books }
 import ./formula { Formula, Ingredient }
 import ./sheets { Sheet, Sheets }
 
@@ -17,33 +14,6 @@ pub fn formula_of(parts: [Int]) -> Formula {
   for ingredient in ingredients[1..] { built.add(ingredient) }
   built
 }
-
-// Returns the rows that have anything on them, without borders, and with one space between words.
-// A patch is written as in [#008080], and colored text follows [green] or [red].
-pub fn colored_rows(frame: Frame) -> List<Text> {
-  frame.runs()
-    .map(runs => {
-      var row = runs.map(run => "{color_tag(run)}{run.text}").join("")
-      for border in ["╭", "╮", "╰", "╯", "│", "─"] { row = row.replace(border, " ") }
-      row.words().list().join(" ")
-    })
-    .filter(row => not row.is_empty())
-}
-
-fn color_tag(run: Run) -> Text {
-  match (run.style.background, run.style.color) {
-    (:rgb(red, green, blue), _) => " {patch_tag([red, green, blue])} "
-    (_, :green) => " [green] "
-    (_, :red) => " [red] "
-    else => ""
-  }
-}
-
-pub fn patch_tag(channels: [u8; 3]) -> Text {
-  "[#{channels.map(channel => Int(channel).hex(2)).join("")}]"
-}
-
-pub fn app_with(texts: Sheets) -> App { App.new(Books.new("shop", texts)) }
 
 // Returns a disk that has these sheets in the folder "shop".
 pub fn disk_with(texts: Sheets) -> FakeDisk {

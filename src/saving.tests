@@ -6,6 +6,7 @@ import server/scenarios {
   HostProcess, becomes_true, read_file, start_command, wait, wait_for, write_file,
 }
 import ./helpers { small_shop }
+import ./keys { down }
 import ./main
 import ./sheets { Sheet, Sheets }
 
@@ -18,7 +19,7 @@ fn screen(running: HostProcess) -> Text {
 // Starts a copy of the program, and takes it as far as asking whether to record 500 g of Harbor.
 fn about_to_record() -> HostProcess {
   running = start_command("shop", has_terminal: true)
-  running.type_text("teal\r500\r\x1b[B\r\x1b[B\rx")
+  running.type_text("teal\r500\r{down}\r{down}\rx")
   expect becomes_true(10s, () => screen(running).contains("Record this mix?"))
   running
 }
@@ -67,7 +68,7 @@ test "r has all of the mix that another copy is saving, or none of it" with scen
     sim.set_max_delay(20ms)
     saver = about_to_record()
     reader = start_command("shop", has_terminal: true)
-    reader.type_text("teal\r500\r\x1b[B\r")
+    reader.type_text("teal\r500\r{down}\r")
     expect becomes_true(10s, () => screen(reader).contains("r read"))
     simulate(only: [], () => {
       saver.type_text("\r")

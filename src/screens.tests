@@ -3,20 +3,15 @@
 import io
 import random { Rng }
 import system { FakeDisk }
-import extra/term_ui as ui
-import extra/tui
-import ./helpers { app_with, colored_rows, disk_with }
+import ./helpers { disk_with }
+import ./keys { down, escape, home, up }
 import ./plain_shop { PlainShop, PlainSwatch, PlainWay, distance, lab, palette, pick, written }
+import ./runs { Run, play }
 import ./sheets { Sheet, Sheets }
 import ./storage
-import ./view
 
 with Fs, Disk, FileInfo, FileControl = FakeDisk.new()
 
-const up = "\x1b[A"
-const down = "\x1b[B"
-const home = "\x1b[H"
-const escape = "\x1b"
 const batches: List<Int> = [1, 3, 10, 37, 100, 250]
 
 // What the printer has asked for, and where he should be.
@@ -356,8 +351,8 @@ fn Model.weighing_rows(self, way: PlainWay) -> List<Text> {
   rows
 }
 
-fn Model.check(self, frame: tui.Frame) {
-  var rows = colored_rows(frame)
+fn Model.check(self, run: Run) {
+  var rows = run.rows()
   key_help = rows.pop() else panic("the screen is blank")
   for line in reverse @notice { expect rows.pop() == line }
   expect key_help.contains("r read") == (@opened is none)
@@ -366,7 +361,7 @@ fn Model.check(self, frame: tui.Frame) {
   if @opened is some(swatch) {
     ways = @stocked.ways(swatch.recipe, @batch)
     expect rows[1..] == @color_rows(swatch) + @way_rows(ways) + @weighing_rows(ways[@chosen])
-    expect ui.highlighted_text(frame).starts_with(@start_of(ways[@chosen]))
+    expect run.highlighted().starts_with(@start_of(ways[@chosen]))
     expect key_help.contains("x record") == ways[@chosen].problems.is_empty()
     match @whole_tub_batch(swatch.recipe) {
       some(batch) => expect key_help.contains("whole tub ({written(batch)} batch)")
@@ -376,7 +371,7 @@ fn Model.check(self, frame: tui.Frame) {
     if @stocked.misspelled() is some(line) { expect rows.pop() == line }
     expect rows[1..] == @list_rows()
     if @listed().get(@selected) is some(swatch) {
-      expect ui.highlighted_text(frame).contains("Mix{swatch.recipe}")
+      expect run.highlighted().contains("Mix{swatch.recipe}")
     }
   }
 }
@@ -391,9 +386,6 @@ test "every screen shows what the plain shop says" (seed: u64) {
   var rng = random.new(seed)
   stocked = plain_shop.random_shop(edit rng)
   Fs.files = disk_with(stocked.to_sheets()).files
-
-  // The model doesn't wrap, so the window is wide enough for the longest reason.
-  var state = app_with(stocked.to_sheets()), session = ui.Session.new((120, 36))
   var model = Model {
     stocked,
     wanted: pick(edit rng, palette),
@@ -402,17 +394,16 @@ test "every screen shows what the plain shop says" (seed: u64) {
     start: stocked.to_sheets(),
   }
 
-  var keys = "{model.wanted}\r{written(model.batch)}\r{model.choose_fabric(edit rng)}"
-  for _ in 0..75 {
-    session.send_keys(keys)
-    model.check(session.render((edit provider) => with ui.View = edit provider {
-      view.show(edit state)
-    }))
+  job = "{model.wanted}\r{written(model.batch)}\r{model.choose_fabric(edit rng)}"
 
+  // The model doesn't wrap, so the window is wide enough for the longest reason.
+  var run = play(stocked.to_sheets(), job, (120, 36))
+  for step in 0..75 {
+    if step > 0 { run.press(model.step(edit rng)) }
+    model.check(run)
     if model.to_mend.take() is some(texts) { Fs.files = disk_with(texts).files }
     saved = storage.load("shop")
     expect without_units(saved) == without_units(model.stocked.to_sheets())
     if model.past.is_empty() { expect saved == model.start }
-    keys = model.step(edit rng)
   }
 }

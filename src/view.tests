@@ -1,92 +1,81 @@
-// A Session runs the view with no terminal.
+// Presses keys, and reads what's drawn. Nothing here touches the files.
 import io
-import ./helpers { app_with, colored_rows, small_shop, sample }
+import ./helpers { sample, small_shop }
+import ./keys { backspace, down, escape, up }
 import ./mix
+import ./runs { play }
 import ./sheets { Sheets }
 
-const down = "\x1b[B"
-const escape = "\x1b"
 const teal_on_black = "teal\r500\r{down}\r"
 
-fn render(edit session: ui.Session, edit state: App) -> tui.Frame {
-  session.render((edit provider) => with ui.View = edit provider { show(edit state) })
-}
-
-// Returns the text on the screen after these groups of keys, with one space between words.
-fn screen_after(groups: [Str]) -> Text {
-  var state = app_with(small_shop), session = ui.Session.new((80, 24)), screen = ""
-  for keys in groups {
-    session.send_keys(keys)
-    screen = render(edit session, edit state).text()
-  }
-
-  screen.lines().map(line => line.words().list().join(" ")).join("\n")
-}
+// A window that's wide enough for each row to fit.
+const wide = (100, 24)
 
 test "it asks for a color, an amount and a fabric in turn" {
-  expect screen_after([""]).contains("What color?")
-  expect screen_after(["teal"]).contains("L 48.0 a -30.4 b -9.0")
-  expect screen_after(["teal\r"]).contains("How much ink?")
-  expect screen_after(["teal\r500\r"]).contains("Black 4 recipes")
+  expect play(small_shop, "").text().contains("What color?")
+  expect play(small_shop, "teal").text().contains("L 48.0 a -30.4 b -9.0")
+  expect play(small_shop, "teal\r").text().contains("How much ink?")
+  expect play(small_shop, "teal\r500\r").text().contains("Black 4 recipes")
 }
 
 test "an answer that's refused stays on the screen to be corrected" {
-  expect screen_after(["teel\r"]).contains("Give a name")
-  expect screen_after(["teal\r{each("0", "lots", "0.05")}\r"]).contains("Give a weight")
-  expect not screen_after(["teal\rlots\r", "\x7f"]).contains("Give a weight")
+  expect play(small_shop, "teel\r").text().contains("Give a name")
+  expect play(small_shop, "teal\r{each("0", "lots", "0.05")}\r").text().contains("Give a weight")
+  expect not play(small_shop, "teal\rlots\r").then(backspace).text().contains("Give a weight")
 }
 
 test "results are listed with their closeness and whether they can be made" {
-  screen = screen_after([teal_on_black])
+  screen = play(small_shop, teal_on_black).text()
   expect screen.contains("500.0 g of teal on Black")
   expect screen.contains("close Lagoon No: 116.7 g short of Green")
   expect screen.contains("close Harbor Yes, from a leftover")
 }
 
 test "a recipe that was only measured on white is listed only for white" {
-  expect not screen_after([teal_on_black]).contains("Bullseye")
-  expect screen_after([teal_on_black, "f\x1b[A\r"]).contains("0.0 match Bullseye")
-}
-
-// Returns the session and the screen after these keys.
-fn play(keys: Str) -> (ui.Session, tui.Frame) {
-  var state = app_with(small_shop), session = ui.Session.new((80, 24))
-  session.send_keys(keys)
-  frame = render(edit session, edit state)
-  (session, frame)
+  expect not play(small_shop, teal_on_black).text().contains("Bullseye")
+  expect play(small_shop, teal_on_black).then("f{up}\r").text().contains("0.0 match Bullseye")
 }
 
 test "the fabric that's searched is the one that was highlighted" {
   (moves, fabric) = each(("", "White"), (down, "Black"))
-  expect ui.highlighted_text(play("teal\r500\r{moves}").1).starts_with(fabric)
-  expect screen_after(["teal\r500\r{moves}\r"]).contains("of teal on {fabric}")
+  expect play(small_shop, "teal\r500\r{moves}").highlighted().starts_with(fabric)
+  expect play(small_shop, "teal\r500\r{moves}\r").text().contains("of teal on {fabric}")
 }
 
 test "the question about the fabric starts at the job's, even after one that was canceled" {
-  expect screen_after([teal_on_black, "f\r"]).contains("of teal on Black")
-  expect screen_after([teal_on_black, "f\x1b[A{escape}", "f\r"]).contains("of teal on Black")
+  expect play(small_shop, teal_on_black).then("f\r").text().contains("of teal on Black")
+  expect play(small_shop, teal_on_black)
+    .then("f{up}{escape}")
+    .then("f\r")
+    .text()
+    .contains("of teal on Black")
 }
 
 test "Escape quits only if there's no search to go back to" {
-  expect play("{each("", "teal\r", "teal\r500\r")}{escape}").0.has_quit()
-  expect not play("{teal_on_black}{each("", "c", "a", "f", "\r")}{escape}").0.has_quit()
+  expect play(small_shop, "{each("", "teal\r", "teal\r500\r")}{escape}").session.has_quit()
+  expect not play(small_shop, "{teal_on_black}{each("", "c", "a", "f", "\r")}{escape}").session
+    .has_quit()
 }
 
 test "m hides what can't be made, and says so if that's everything" {
-  expect not screen_after([teal_on_black, "m"]).contains("Lagoon")
-  expect screen_after([teal_on_black, "ma50kg\r"]).contains("None can be made")
-  expect screen_after([teal_on_black, "ma50kg\rm"]).contains("Lagoon")
+  expect not play(small_shop, teal_on_black).then("m").text().contains("Lagoon")
+  expect play(small_shop, teal_on_black).then("ma50kg\r").text().contains("None can be made")
+  expect play(small_shop, teal_on_black).then("ma50kg\rm").text().contains("Lagoon")
 }
 
 test "one answer can be changed and the others stay" {
-  expect screen_after([teal_on_black, "a1.5kg\rcpink\r"]).contains("1,500.0 g of pink on Black")
-  expect screen_after([teal_on_black, "cpink{escape}"]) == screen_after([teal_on_black])
+  expect play(small_shop, teal_on_black)
+    .then("a1.5kg\rcpink\r")
+    .text()
+    .contains("1,500.0 g of pink on Black")
+  expect play(small_shop, teal_on_black).then("cpink{escape}").text()
+    == play(small_shop, teal_on_black).text()
 }
 
 const open_harbor = "{teal_on_black}{down}\r"
 
 test "an opened recipe starts from the leftover that can become it" {
-  screen = screen_after([open_harbor])
+  screen = play(small_shop, open_harbor).text()
   expect screen.contains("1 of 2 leftover tubs can be turned into it")
   expect not screen.contains("Pink tub")
   expect screen.contains("Sky tub (Sky) 300.0 g 300.0 g 100.0 g stays in the tub")
@@ -96,22 +85,22 @@ test "an opened recipe starts from the leftover that can become it" {
 }
 
 test "it shows the color on the job's fabric and no other" {
-  screen = screen_after([open_harbor])
+  screen = play(small_shop, open_harbor).text()
   expect screen.contains("L 46.0 a -27.0 b -10.0 measured on Black")
   expect screen.contains("close (darker, redder, bluer)")
   expect not screen.contains("L 55.0")
 }
 
 test "the fresh mix stays chosen when the amount changes" {
-  expect screen_after([open_harbor, down]).contains("White 300.0 g 300.0 g")
-  screen = screen_after([open_harbor, down, "a1000\r"])
+  expect play(small_shop, open_harbor).then(down).text().contains("White 300.0 g 300.0 g")
+  screen = play(small_shop, open_harbor).then(down).then("a1000\r").text()
   expect screen.contains("White 600.0 g 600.0 g")
   expect screen.contains("Green 100.0 g 1,000.0 g only 50.0 g on the shelf")
 }
 
 test "w grows the batch until it takes the whole tub" {
-  expect screen_after([open_harbor]).contains("use the whole tub (666.7 g batch)")
-  screen = screen_after([open_harbor, "w"])
+  expect play(small_shop, open_harbor).text().contains("use the whole tub (666.7 g batch)")
+  screen = play(small_shop, open_harbor).then("w").text()
   expect screen.contains("666.7 g of teal") and screen.contains("400.0 g 400.0 g the whole tub")
   expect not screen.contains("use the whole tub")
 }
@@ -128,27 +117,16 @@ const two_fabrics = Sheets {
     """,
 }
 
-fn rows_at(size: (Int, Int), shop_sheets: Sheets, keys: Str) -> List<Text> {
-  var state = app_with(shop_sheets), session = ui.Session.new(size)
-  session.send_keys(keys)
-  colored_rows(render(edit session, edit state))
-}
-
-// The window is wide enough that each row fits.
-fn rows_after(shop_sheets: Sheets, keys: Str) -> List<Text> {
-  rows_at((100, 24), shop_sheets, keys)
-}
-
 // Returns the patches on the screen, from the top down.
 fn patches_after(keys: Str) -> List<Text> {
-  rows_after(two_fabrics, keys).flat_map(row => {
+  play(two_fabrics, keys, wide).rows().flat_map(row => {
     row.words().filter(word => word.starts_with("[#")).map(word => Text(word))
   })
 }
 
 test "each patch in the list is the color on the job's fabric" {
   expect patches_after(teal_on_black) == ["[#008080]", "[#106060]", "[#4070a0]"]
-  expect patches_after("{teal_on_black}f\x1b[A\r") == ["[#008080]", "[#008080]", "[#80c0f0]"]
+  expect patches_after("{teal_on_black}f{up}\r") == ["[#008080]", "[#008080]", "[#80c0f0]"]
 }
 
 test "an opened recipe has a patch of the wanted color above its own on the job's fabric" {
@@ -168,24 +146,25 @@ test "a way says yes only if nothing is in its way" {
       "[red] No: 200.0 g short of Blue, +1 more",
     ),
   ] {
-    rows = rows_after(small_shop, "{open_harbor}a{amount}\r")
+    rows = play(small_shop, "{open_harbor}a{amount}\r", wide).rows()
     expect rows.has("Sky tub (Sky) {from_tub}") and rows.has("Base inks alone {fresh}")
   }
 }
 
 test "an ink that's too little to weigh is named in the list, the ways and the sheet" {
-  expect rows_after(small_shop, "{open_harbor}a0.1\r{escape}")
+  expect play(small_shop, "{open_harbor}a0.1\r{escape}", wide)
+    .rows()
     .any(row => row.ends_with("Harbor [red] No: too little Blue to weigh, +1 more"))
 
-  rows = rows_after(small_shop, "{open_harbor}a0.3\r")
+  rows = play(small_shop, "{open_harbor}a0.3\r", wide).rows()
   expect rows.has("Base inks alone [red] No: too little Green to weigh")
   expect rows.has("Green 0.0 g 0.3 g [red] under 0.1 g: mix more")
 }
 
 test "README's job opens Harbor Teal, which keeps its own weights once it can't be made" {
-  expect rows_after(sample, "teal\r750\r{down}\r\r")[1].starts_with("Harbor Teal: ")
+  expect play(sample, "teal\r750\r{down}\r\r", wide).rows()[1].starts_with("Harbor Teal: ")
 
-  rows = rows_after(sample, "teal\r750\r{down}\rm\ra1100\r{down.repeat(9)}")
+  rows = play(sample, "teal\r750\r{down}\rm\ra1100\r{down.repeat(9)}", wide).rows()
   expect rows[0].ends_with("on Black cotton") and rows[1].starts_with("Harbor Teal: ")
   expect rows.has("Mixing White 506.0 g 506.0 g 9,200.0 g on the shelf")
   expect rows.has("Process Blue 341.0 g 847.0 g 2,200.0 g on the shelf")
@@ -201,28 +180,28 @@ test "the list gives the smallest shortage, and the tub that it's from" {
     ("10 kg", "Harbor Teal [red] No: 695.0 g short of Process Blue, +1 more (using A2)"),
     ("750", "Harbor Teal [green] Yes, from a leftover"),
   )
-  expect rows_at((120, 40), sample, "teal\r{amount}\r{down}\r").any(row => row.ends_with(ending))
+  expect play(sample, "teal\r{amount}\r{down}\r", (120, 40))
+    .rows()
+    .any(row => row.ends_with(ending))
 }
 
 test "at 80 columns a reason wraps with its tub, and each recipe can still be scrolled to" {
-  rows = rows_at((80, 24), sample, "teal\r10 kg\r{down}\r")
+  var run = play(sample, "teal\r10 kg\r{down}\r")
+  rows = run.rows()
   expect rows[3].contains("Harbor Teal [red] No: 695.0 g short of Process Blue,")
   expect rows[4].starts_with("[red] +1 more (using A2)")
 
-  var state = app_with(sample), session = ui.Session.new((80, 24))
-  session.send_keys("teal\r10 kg\r{down}\r")
   for at in 0..13 {
-    frame = render(edit session, edit state)
-    current = state.search else panic("there's no search")
+    current = run.state.search else panic("there's no search")
     name = current.recipe_of(current.listings.value[at].found.swatch).name
-    expect ui.highlighted_text(frame).contains(name)
-    session.send_keys(down)
+    expect run.highlighted().contains(name)
+    run.press(down)
   }
 }
 
 // Returns the rows of Harbor Teal's ways, and those of the sheet that it opens at.
 fn harbor_teal_in(amount: Str) -> (List<Text>, List<Text>) {
-  rows = rows_at((120, 40), sample, "teal\r{amount}\r{down}\r\r")
+  rows = play(sample, "teal\r{amount}\r{down}\r\r", (120, 40)).rows()
   ways = rows.find("Start from Uses Can it be made?") else panic("there are no ways")
   sheet = rows.find("Ingredient Add Scale reads") else panic("there's no sheet")
   (copy rows[ways + 1..sheet - 1], copy rows[sheet + 1..rows.size - 1])
@@ -274,30 +253,29 @@ test "the closeness word goes by the ΔE that's shown, in the list and in an ope
     ("57.1 -28 -10", "10.0", "far"),
   )
   keys = "{typed}\r100\r{down}\r"
-  listed = rows_after(sample, keys)[3..]
+  listed = play(sample, keys, wide).rows()[3..]
   at = listed.find_where(row => row.contains("Harbor Teal")) else panic("it isn't listed")
   expect listed[at].contains(" {shown} {word} Harbor Teal ")
-  expect rows_after(sample, "{keys}{down.repeat(at)}\r")[1]
+  expect play(sample, "{keys}{down.repeat(at)}\r", wide)
+    .rows()[1]
     .starts_with("Harbor Teal: ΔE {shown}, {word}")
 }
 
 test "a reading that rounds to zero has no minus sign, whether it's typed or a swatch's" {
   (typed, shown) =
     each(("50 -0.01 -0.04", "L 50.0 a 0.0 b 0.0"), ("50 -0.06 0", "L 50.0 a -0.1 b 0.0"))
-  expect rows_after(sample, typed).any(row => row.ends_with(shown))
-  expect rows_after(sample, "{typed}\r100\r{down}\r\r")[2].ends_with("{shown} wanted")
+  expect play(sample, typed, wide).rows().any(row => row.ends_with(shown))
+  expect play(sample, "{typed}\r100\r{down}\r\r", wide).rows()[2].ends_with("{shown} wanted")
 
   gray = Sheets { ..small_shop, swatches: "recipe,fabric,color\nSky,Black,{typed}" }
-  expect rows_after(gray, "teal\r100\r\r\r")[3].ends_with("{shown} measured on Black")
+  expect play(gray, "teal\r100\r\r\r", wide).rows()[3].ends_with("{shown} measured on Black")
 }
 
 test "in a short window, the last weight can be scrolled to" {
-  var state = app_with(small_shop), session = ui.Session.new((80, 15))
-  session.send_keys(open_harbor)
-  screen = render(edit session, edit state).text()
-  expect screen.contains("in 4 steps (Tab and arrows scroll)") and not screen.contains("Green")
-  session.send_keys("\t{down}{down}{down}")
-  expect render(edit session, edit state).text().contains("Green")
+  var run = play(small_shop, open_harbor, (80, 15))
+  expect run.text().contains("in 4 steps (Tab and arrows scroll)") and not run.shows("Green")
+  run.press("\t{down}{down}{down}")
+  expect run.shows("Green")
 }
 
 // Puts these words in front of the name of each ink, recipe, fabric and tub.
@@ -320,19 +298,19 @@ fn with_longer_names(words: Str) -> Sheets {
 
 test "fabrics whose names differ only at the end can be told apart" {
   shop_sheets = with_longer_names("Heavy cotton 5.3 oz short sleeve crew neck tee in")
-  screen = rows_at((80, 24), shop_sheets, "teal\r500\r").join("\n")
+  screen = play(shop_sheets, "teal\r500\r").rows().join("\n")
   expect screen.contains("White") and screen.contains("Black")
 }
 
 test "inks whose names differ only at the end can be told apart on the sheet" {
   shop_sheets = with_longer_names("Low-cure plastisol mixing")
-  screen = rows_at((80, 30), shop_sheets, "{open_harbor}{down}").join("\n")
+  screen = play(shop_sheets, "{open_harbor}{down}", (80, 30)).rows().join("\n")
   sheet = screen.cut_text("Weigh out").1 else panic("there's no sheet")
   expect sheet.contains("White") and sheet.contains("Blue") and sheet.contains("Green")
 }
 
 test "a shortage in the sample shop names its ink in full at 80 columns" {
-  rows = rows_at((80, 24), sample, "teal\r25kg\r{down}\r\r")
+  rows = play(sample, "teal\r25kg\r{down}\r\r").rows()
   expect not rows.any(row => row.contains("…"))
 }
 
@@ -344,41 +322,40 @@ test "no name, weight or reason is cut off, from 80 columns up" (
   batch: grams.Batch,
 ) {
   word = "x".repeat(1 + letters % 30)
-  var state = app_with(with_longer_names("{word} ".repeat(words % 4)))
-  var session = ui.Session.new((80 + spare_columns % 60, 80))
+  texts = with_longer_names("{word} ".repeat(words % 4))
+  var run = play(texts, "", (80 + spare_columns % 60, 80))
   for keys in ["teal\r{batch}\r", "{down}\r", "{down}\r", down] {
-    session.send_keys(keys)
-    screen = render(edit session, edit state).text()
+    run.press(keys)
+    screen = run.frame.text()
     expect screen.lines().filter(line => line.contains("…") and not line.starts_with("╭")) == []
   }
 }
 
 test "the sheet says that it scrolls just when some of it is out of sight" {
   shop_sheets = with_longer_names("low-cure plastisol ".repeat(each(0..3)))
-  rows = rows_at((each(80, 81, 100), each(14..36)), shop_sheets, open_harbor)
+  rows = play(shop_sheets, open_harbor, (each(80, 81, 100), each(14..36))).rows()
   sheet = rows.join("\n").cut_text("Weigh out").1 else panic("there's no sheet")
   expect sheet.contains("Tab and arrows scroll") == not sheet.contains("Green")
 }
 
 test "wrapping leaves room for the weights in a narrow window" {
-  expect rows_at((each(40..80), 24), small_shop, open_harbor)
+  expect play(small_shop, open_harbor, (each(40..80), 24))
+    .rows()
     .any(row => row.contains("300.0 g 300.0 g"))
 }
 
 test "another way's sheet starts at its first step, though the last one was scrolled" {
-  var state = app_with(small_shop), session = ui.Session.new((80, 15))
-  session.send_keys("{open_harbor}{down}\t{down}{down}\t\x1b[A")
-  expect colored_rows(render(edit session, edit state)).any(row => row.contains("stays in the tub"))
+  run = play(small_shop, "{open_harbor}{down}\t{down}{down}\t{up}", (80, 15))
+  expect run.rows().any(row => row.contains("stays in the tub"))
 }
 
 test "whatever was pressed before, a new sheet starts at its first step" (choices: List<u8>) {
-  keys = [down, "\x1b[A", "\t", "\t{down}{down}\t", "w", "a400\r", "a900\r"]
-  var state = app_with(small_shop), session = ui.Session.new((100, 15))
+  keys = [down, up, "\t", "\t{down}{down}\t", "w", "a400\r", "a900\r"]
+  var run = play(small_shop, open_harbor, (100, 15))
   var shown: mix.Mix? = none
-  session.send_keys(open_harbor)
   for choice in choices.first_items(30) {
-    rows = colored_rows(render(edit session, edit state))
-    open = state.search?.opened else panic("it was closed")
+    rows = run.rows()
+    open = run.state.search?.opened else panic("it was closed")
     way = open.ways[open.chosen]
     if shown != way.plan {
       heading = rows.find("Ingredient Add Scale reads") else panic("there's no sheet")
@@ -386,12 +363,13 @@ test "whatever was pressed before, a new sheet starts at its first step" (choice
     }
 
     shown = way.plan
-    session.send_keys(keys[choice % keys.size])
+    run.press(keys[choice % keys.size])
   }
 }
 
 test "Escape goes back to the same place in the list" {
-  expect screen_after([open_harbor, escape, "\r"]) == screen_after([open_harbor])
+  expect play(small_shop, open_harbor).then(escape).then("\r").text()
+    == play(small_shop, open_harbor).text()
 }
 
 test "whatever is pressed, at any size, black never shows white's results" (
@@ -399,15 +377,13 @@ test "whatever is pressed, at any size, black never shows white's results" (
   columns: u8,
   rows: u8,
 ) {
-  keys = [down, "\x1b[A", "\r", escape, "\t", "m", "w", "a0.1\r", "a9000kg\r", "cred\r", "f", "a"]
-  var state = app_with(small_shop), session = ui.Session.new((80, 24))
-  session.send_keys(teal_on_black)
-  _ = render(edit session, edit state)
-  session.resize((columns, rows % 60))
+  keys = [down, up, "\r", escape, "\t", "m", "w", "a0.1\r", "a9000kg\r", "cred\r", "f", "a"]
+  var run = play(small_shop, teal_on_black)
+  run.session.resize((columns, rows % 60))
   for choice in choices.first_items(30) {
-    session.send_keys(keys[choice % keys.size])
-    screen = render(edit session, edit state).text()
-    if state.search?.job.fabric == "Black" {
+    run.press(keys[choice % keys.size])
+    screen = run.text()
+    if run.state.search?.job.fabric == "Black" {
       expect not screen.contains("Bullseye") and not screen.contains("L 55.0")
     }
   }
@@ -418,7 +394,7 @@ test "a slip in any row of a recipe is pointed out, by the row that a spreadshee
   at = each(1..lines.size)
   lines[at] = "X{lines[at]}"
   (gap, row) = each(("\n", at + 1), ("\n,,\n", 2 * at + 1))
-  rows = rows_after(Sheets { ..sample, recipes: lines.join(gap) }, "teal\r750\r{down}\r")
+  rows = play(Sheets { ..sample, recipes: lines.join(gap) }, "teal\r750\r{down}\r", wide).rows()
   expect rows.has(
     "Misspelled? {lines[at].cut(',').0} (recipes.csv, row {row}) has no swatch or tub"
   )
@@ -436,15 +412,14 @@ test "at 80 by 24, why a save failed can be read after any key, and so can all o
   var texts = small_shop
   texts.tubs = texts.tubs.replace("400", "3000 kg")
   texts.recipes.add("\nStray {"word ".repeat(each(0, 250, 2000))},Red,1")
-  var state = app_with(texts), session = ui.Session.new((80, 24))
-  session.send_keys(teal_on_black)
-  _ = render(edit session, edit state)
+  var run = play(texts, teal_on_black)
 
-  state.notice = :unsaved(why)
-  for keys in ["", down, "\r", "r", down, "\x1b[A", "a400\r", "x{escape}", escape, "m", "cred\r"] {
-    session.send_keys(keys)
-    screen = colored_rows(render(edit session, edit state)).join(" ").replace("[red] ", "")
-    expect screen.contains(first) and screen.contains(last) and screen.ends_with("a amount q quit")
+  run.state.notice = :unsaved(why)
+  for keys in ["", down, "\r", "r", down, up, "a400\r", "x{escape}", escape, "m", "cred\r"] {
+    run.press(keys)
+    expect run.shows(first)
+      and run.shows(last)
+      and run.rows().join(" ").ends_with("a amount q quit")
   }
 }
 
@@ -461,8 +436,8 @@ const find_mist = "90 0 0\r100\r{down}\r"
 const no_black = "[red] No: too little Black to weigh"
 
 test "a trace of an ink in a leftover isn't enough" {
-  expect rows_after(misty, find_mist)[3].ends_with("Mist [green] Yes, from a leftover")
-  rows = rows_after(misty, "{find_mist}\r")
+  expect play(misty, find_mist, wide).rows()[3].ends_with("Mist [green] Yes, from a leftover")
+  rows = play(misty, "{find_mist}\r", wide).rows()
   expect rows[6..9]
     == ["B2 (Fog) 1.6 g [green] Yes", "D1 (Snow) 99.9 g {no_black}", "Base inks alone {no_black}"]
   expect rows.has("Mixing White 98.4 g 100.0 g 9,200.0 g on the shelf")
@@ -470,18 +445,18 @@ test "a trace of an ink in a leftover isn't enough" {
   expect rows.any(row => row.contains("x record"))
 
   for moves in [1, 2] {
-    others = rows_after(misty, "{find_mist}\r{down.repeat(moves)}")
+    others = play(misty, "{find_mist}\r{down.repeat(moves)}", wide).rows()
     expect others.has("Black 0.0 g 100.0 g [red] under 0.1 g: mix more")
     expect not others.any(row => row.contains("x record"))
   }
 
   without_fog = Sheets { ..misty, tubs: misty.tubs.replace("B2,Fog,95\n", "") }
-  expect rows_after(without_fog, find_mist)[3].ends_with("Mist {no_black} (using D1)")
+  expect play(without_fog, find_mist, wide).rows()[3].ends_with("Mist {no_black} (using D1)")
 }
 
 test "just half of an ink's share in a leftover is enough, and less isn't" {
   texts = Sheets { ..misty, tubs: "{misty.tubs}D2,Mist,50\nD3,Mist,49.9\n" }
-  expect rows_at((100, 36), texts, "{find_mist}\r")[6..11] == [
+  expect play(texts, "{find_mist}\r", (100, 36)).rows()[6..11] == [
     "D2 (Mist) 50.0 g [green] Yes",
     "B2 (Fog) 1.6 g [green] Yes",
     "D1 (Snow) 99.9 g {no_black}",
