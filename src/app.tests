@@ -2,11 +2,14 @@
 // sample on a fake disk.
 import file_details
 import io
-import ./helpers { disk_with, mode_of, sample }
+import ./helpers { sample }
 import ./keys { down, erase, escape, home }
 import ./runs { Run, play }
 import ./sheets { Sheet, Sheets }
-import ./storage
+import ./shop_folder {
+  delete_hidden_sheets, disk_with, edit_by_hand, files, has_only_the_sheets, kill_a_save_after,
+  mode_of, on_disk,
+}
 
 with Fs, Disk, FileInfo, FileControl = disk_with(sample)
 
@@ -15,8 +18,6 @@ fn start() -> Run {
   run_as_written()
   play(files(), "teal\r750\r{down}\r")
 }
-
-fn files() -> Sheets { storage.load("shop") }
 
 fn after_harbor_teal(texts: Sheets) -> Sheets {
   inks = texts.inks
@@ -264,14 +265,6 @@ test "at 80 by 24, all of the keys on offer can be read" {
   )
 }
 
-// Edits a file while the program runs.
-fn edit_by_hand(sheet: Sheet, from: Str, to: Str) {
-  path: Path = "shop/{sheet.file()}"
-  text = io.read_text(path)
-  expect text.contains(from)
-  io.save(path, text.replace(from, to))
-}
-
 fn deliver_green() { edit_by_hand(:inks, "Green,120", "Green,5000") }
 
 test "r reads a delivery, stays on its recipe and writes nothing" {
@@ -471,26 +464,13 @@ test "however long the cell that r refuses, its row is named and the keys can be
 }
 
 // Leaves the files as a kill would, once a mix of Harbor Teal has reached inks.csv alone.
-fn cut_a_save_short() {
-  run_as_written()
-  mixed = after_harbor_teal(sample)
-  for changes in 0..60 {
-    var disk = disk_with(sample)
-    disk.snapshot_at = changes
-    with Fs, Disk, FileInfo, FileControl = edit disk { storage.save("shop", sample, mixed) }
-    Fs.files = disk.at_snapshot().files
-    if io.read_text("shop/inks.csv") == mixed.inks { break }
-  }
-
-  expect io.read_text("shop/inks.csv") == mixed.inks
-  expect io.read_text("shop/tubs.csv") == sample.tubs
-}
+fn cut_a_save_short() { kill_a_save_after(1, sample, after_harbor_teal(sample)) }
 
 test "r takes back another copy's save that was cut short, as a start does" {
   var run = start()
   cut_a_save_short()
   run.press("r")
-  expect run.shows("No file has changed") and io.read_text("shop/inks.csv") == sample.inks
+  expect run.shows("No file has changed") and on_disk() == sample
 }
 
 test "r gives a start's reason for half a save that can't be settled" {
@@ -575,12 +555,6 @@ test "a refused save stays on the screen through a second Enter, until r" {
   expect not run.shows("Recorded")
 }
 
-fn delete_hidden_sheets() {
-  for name in io.list_names("shop") {
-    if name.starts_with(".") and name.ends_with(".csv") { io.remove("shop/{name}") }
-  }
-}
-
 // Whether Harbor Teal opens as it does in the sample, at A3 and with 120 g of Green.
 fn Run.has_none_of_the_mix(edit self) -> Bool {
   @open("Harbor Teal")
@@ -594,9 +568,9 @@ test "a save that was cut short is taken back without its hidden sheets, and sav
   cut_a_save_short()
   delete_hidden_sheets()
   if each(false, true) { run = start() } else { run.press("r") }
-  expect run.has_none_of_the_mix() and io.read_text("shop/inks.csv") == sample.inks
+  expect run.has_none_of_the_mix() and on_disk() == sample
   run.record("Harbor Teal")
-  expect files() == after_harbor_teal(sample) and io.list_names("shop").size == 4
+  expect files() == after_harbor_teal(sample) and has_only_the_sheets()
 }
 
 test "without its hidden sheets, and after an edit, it says what to check and what to delete" {
@@ -604,12 +578,12 @@ test "without its hidden sheets, and after an edit, it says what to check and wh
   cut_a_save_short()
   delete_hidden_sheets()
   edit_by_hand(each(Sheet.inks, Sheet.tubs), "\n", "\n\n")
-  on_disk = copy Fs.files
+  left = copy Fs.files
   run.record("Harbor Teal")
   expect run.shows("has changed. Press r to read it.")
   run.press("r")
   expect run.shows("Nothing was read") and run.shows("Check both inks.csv and tubs.csv")
-  expect run.shows("delete .inkfinder-saving.json") and Fs.files == on_disk
+  expect run.shows("delete .inkfinder-saving.json") and Fs.files == left
 
   io.remove("shop/.inkfinder-saving.json")
   run.press("r")
@@ -620,17 +594,17 @@ test "without its hidden sheets, and after an edit, it says what to check and wh
 test "a sheet that's made read-only after a kill is left alone until it's writable again" {
   cut_a_save_short()
   file_details.chmod("shop/inks.csv", 0o444)
-  on_disk = copy Fs.files
+  left = copy Fs.files
   var run = start()
-  expect run.has_none_of_the_mix() and Fs.files == on_disk
+  expect run.has_none_of_the_mix() and Fs.files == left
   run.press("r")
-  expect run.has_none_of_the_mix() and Fs.files == on_disk
+  expect run.has_none_of_the_mix() and Fs.files == left
   if each(false, true) { run.record("Harbor Teal") } else { run.keep("Sky", "5", "D1") }
-  expect run.shows("Nothing was saved: shop/inks.csv: access is denied") and Fs.files == on_disk
+  expect run.shows("Nothing was saved: shop/inks.csv: access is denied") and Fs.files == left
   expect mode_of("shop/inks.csv") == 0o444
 
   file_details.chmod("shop/inks.csv", 0o644)
   run.press("r")
   run.record("Harbor Teal")
-  expect files() == after_harbor_teal(sample) and io.list_names("shop").size == 4
+  expect files() == after_harbor_teal(sample) and has_only_the_sheets()
 }

@@ -1,8 +1,6 @@
-// What several modules' tests share.
-import file_details
-import system { FakeDisk }
+// The formulas and shops that several modules' tests share.
 import ./formula { Formula, Ingredient }
-import ./sheets { Sheet, Sheets }
+import ./sheets { Sheets }
 
 // Ink i gets `parts[i]`, and is left out if that's 0.
 pub fn formula_of(parts: [Int]) -> Formula {
@@ -13,20 +11,6 @@ pub fn formula_of(parts: [Int]) -> Formula {
   var built = Formula.new(ingredients[0])
   for ingredient in ingredients[1..] { built.add(ingredient) }
   built
-}
-
-// Returns a disk that has these sheets in the folder "shop".
-pub fn disk_with(texts: Sheets) -> FakeDisk {
-  var disk = FakeDisk.new()
-  for sheet in Sheet.all {
-    disk.files["shop/{sheet.file()}"] = copy texts.text(sheet).bytes
-  }
-
-  disk
-}
-
-pub fn mode_of(file: Path) -> Int {
-  (file_details.metadata(file, follow: true) else panic("there's no such file")).mode % 0o1000
 }
 
 // Few enough inks and recipes to work a test's answers out by hand.

@@ -2,7 +2,8 @@
 import sockets { FakeSignals }
 import system { FakeEnv, FakeLog, FakeStdin, FakeStdout }
 import unix { FakeTerminal }
-import ./helpers { disk_with, small_shop }
+import ./helpers { small_shop }
+import ./shop_folder { disk_with }
 
 with Env = FakeEnv { vars: Map(), arguments: ["shop"] },
   Fs, Disk, FileInfo, FileControl = disk_with(small_shop),

@@ -3,12 +3,11 @@
 import io
 import random { Rng }
 import system { FakeDisk }
-import ./helpers { disk_with }
 import ./keys { down, escape, home, up }
 import ./plain_shop { PlainShop, PlainSwatch, PlainWay, distance, lab, palette, pick, written }
 import ./runs { Run, play }
 import ./sheets { Sheet, Sheets }
-import ./storage
+import ./shop_folder { disk_with, files }
 
 with Fs, Disk, FileInfo, FileControl = FakeDisk.new()
 
@@ -53,7 +52,7 @@ fn Model.restock(edit self, take stocked: PlainShop, take notice: Text) {
 fn Model.is_save_refused(edit self, edit rng: Rng) -> Bool {
   if rng.below(4) > 0 { return false }
   file = pick(edit rng, Sheet.all).file()
-  @to_mend = storage.load("shop")
+  @to_mend = files()
   io.append_lines("shop/{file}", "\n")
   @opened = none
   @notice = ["[red] Nothing was saved, since {file} has changed. Press r to read it."]
@@ -153,13 +152,13 @@ fn Model.read(edit self, take edited: PlainShop) -> Text {
     @notice.push("Earlier mixes and leftovers can no longer be taken back")
   }
 
-  (@past, @start) = ([], storage.load("shop"))
+  (@past, @start) = ([], files())
   "r"
 }
 
 // One sheet is emptied, so the edits to the others mustn't show.
 fn Model.misread(edit self, edited: PlainShop, spoiled: Sheet) -> Text {
-  @to_mend = storage.load("shop")
+  @to_mend = files()
   _ = @write(edited)
   io.save("shop/{spoiled.file()}", "")
   column = match spoiled {
@@ -402,7 +401,7 @@ test "every screen shows what the plain shop says" (seed: u64) {
     if step > 0 { run.press(model.step(edit rng)) }
     model.check(run)
     if model.to_mend.take() is some(texts) { Fs.files = disk_with(texts).files }
-    saved = storage.load("shop")
+    saved = files()
     expect without_units(saved) == without_units(model.stocked.to_sheets())
     if model.past.is_empty() { expect saved == model.start }
   }

@@ -1,8 +1,11 @@
 import sim
-import system { FakeDisk }
 import tasks
 import ./books { Books }
-import ./helpers { disk_with, mode_of, small_shop }
+import ./helpers { small_shop }
+import ./shop_folder {
+  delete_hidden_sheets, disk_with, has_only_the_sheets, hidden_sheets, kill_a_save_after, mode_of,
+  on_disk, try_to_save,
+}
 
 with Fs, Disk, FileInfo, FileControl = disk_with(small_shop)
 
@@ -11,10 +14,6 @@ const mixed = Sheets {
   ..small_shop,
   inks: small_shop.inks.replace("5000", "4850.0"),
   tubs: small_shop.tubs.replace("\nSky tub,Sky,400", ""),
-}
-
-fn has_only_the_sheets() -> Bool {
-  io.list_names("shop") == Sheet.all.map(sheet => sheet.file())
 }
 
 test "a save changes the files, keeps their modes and leaves nothing else" {
@@ -67,13 +66,7 @@ test "whichever call fails, the files are as the save says, and it can be tried 
   run_as_written()
   at = each(0..200)
   Fs.failing_calls = [at]
-  is_saved = {
-    save("shop", small_shop, mixed)
-    true
-  } catch _ {
-    false
-  }
-
+  is_saved = try_to_save(small_shop, mixed)
   if at == 199 { expect not Fs.failing_calls.is_empty() }  // So no call was left out.
 
   Fs.failing_calls = []
@@ -85,13 +78,7 @@ test "whichever call fails, the files are as the save says, and it can be tried 
 test "the files are put back even if syncs go on failing" {
   run_as_written()
   Fs.syncs_before_failure = each(0..20)
-  is_saved = {
-    save("shop", small_shop, mixed)
-    true
-  } catch _ {
-    false
-  }
-
+  is_saved = try_to_save(small_shop, mixed)
   expect load("shop") == if is_saved { mixed } else { small_shop }
 }
 
@@ -137,11 +124,6 @@ fn kill_a_save() {
   if Fs.has_snapshot() { Fs.files = Fs.at_snapshot().files }
 }
 
-// The text of the files, as a spreadsheet would find them.
-fn on_disk() -> Sheets {
-  Sheets { ..small_shop, inks: read("shop", :inks), tubs: read("shop", :tubs) }
-}
-
 test "after a kill, the next start has all of the change or none, and can save" {
   kill_a_save()
   found = load("shop")
@@ -160,13 +142,7 @@ test "after a kill, a start in a read-only folder has all of the change or none"
 test "after a kill, a copy that was already running doesn't build on half of the change" {
   kill_a_save()
   other = Sheets { ..small_shop, inks: small_shop.inks.replace("Red,1000", "Red,5.0") }
-  is_saved = {
-    save("shop", small_shop, other)
-    true
-  } catch _ {
-    false
-  }
-
+  is_saved = try_to_save(small_shop, other)
   expect on_disk() == if is_saved { other } else { mixed }
 }
 
@@ -176,14 +152,14 @@ fn add_row(texts: Sheets, sheet: Sheet) -> Sheets {
   edited
 }
 
-fn edit_by_hand(sheet: Sheet) {
+fn add_row_on_disk(sheet: Sheet) {
   io.save("shop/{sheet.file()}", add_row(on_disk(), sheet).text(sheet))
 }
 
 test "an edit after a kill is kept, with all of the change or none" {
   kill_a_save()
   sheet = each(Sheet.inks, Sheet.tubs)
-  edit_by_hand(sheet)
+  add_row_on_disk(sheet)
   found = load("shop")
   expect (found == add_row(small_shop, sheet) or found == add_row(mixed, sheet))
     and on_disk() == found
@@ -192,7 +168,7 @@ test "an edit after a kill is kept, with all of the change or none" {
 test "if both files are edited after a kill, neither is replaced, and half a change is reported" {
   kill_a_save()
   is_half_saved = on_disk() != small_shop and on_disk() != mixed
-  for sheet in [Sheet.inks, Sheet.tubs] { edit_by_hand(sheet) }
+  for sheet in [Sheet.inks, Sheet.tubs] { add_row_on_disk(sheet) }
   edited = on_disk()
   if is_half_saved {
     expect load("shop") fails HalfSaved { has_it: :inks, lacks_it: :tubs }
@@ -204,31 +180,9 @@ test "if both files are edited after a kill, neither is replaced, and half a cha
 
 const saved_sheets = [Sheet.inks, Sheet.tubs]
 
-// Leaves the disk as a kill would, once there's a journal and this many sheets have been replaced.
-fn kill_a_save_after(replaced: Int) {
-  run_as_written()
-  for changes in 0..60 {
-    var disk = disk_with(small_shop)
-    disk.snapshot_at = changes
-    with Fs, Disk, FileInfo, FileControl = edit disk { save("shop", small_shop, mixed) }
-    Fs.files = disk.at_snapshot().files
-    count = saved_sheets.count(sheet => holds("shop", sheet, mixed.text(sheet)))
-    if count == replaced and io.exists(journal("shop")) { return }
-  }
-
-  panic("no kill leaves that")
-}
-
-fn delete_the_spares() {
-  for sheet in saved_sheets {
-    for version in Version.all { io.remove(spare("shop", sheet, version)) }
-  }
-}
-
 // Deletes or empties any of the hidden sheets, and returns whether it did.
 fn spoil_some_spares() -> Bool {
-  names = io.list_names("shop").filter(name => name.starts_with(".") and name.ends_with(".csv"))
-  spoiled = names.filter(_ => each(false, true))
+  spoiled = hidden_sheets().filter(_ => each(false, true))
   is_emptied = not spoiled.is_empty() and each(false, true)
   for name in spoiled {
     if is_emptied { io.save("shop/{name}", "") } else { io.remove("shop/{name}") }
@@ -242,7 +196,7 @@ fn spoil_some_spares() -> Bool {
 fn edit_some_sheets() -> (Sheets, Sheets) {
   var without = small_shop, with_it = mixed
   for sheet in saved_sheets.filter(_ => each(false, true)) {
-    edit_by_hand(sheet)
+    add_row_on_disk(sheet)
     (without, with_it) = (add_row(without, sheet), add_row(with_it, sheet))
   }
 
@@ -250,7 +204,7 @@ fn edit_some_sheets() -> (Sheets, Sheets) {
 }
 
 test "whatever becomes of the hidden sheets, there's all of the change or none, or a way to go on" {
-  kill_a_save_after(each(0..=2))
+  kill_a_save_after(each(0..=2), small_shop, mixed)
   is_spoiled = spoil_some_spares()
   (without, with_it) = edit_some_sheets()
   files = copy Fs.files
@@ -272,8 +226,8 @@ test "whatever becomes of the hidden sheets, there's all of the change or none, 
 }
 
 test "after any kill, a read-only sheet is never replaced, and nothing is saved on half a change" {
-  kill_a_save_after(each(0..=2))
-  if each(false, true) { delete_the_spares() }
+  kill_a_save_after(each(0..=2), small_shop, mixed)
+  if each(false, true) { delete_hidden_sheets() }
   (without, with_it) = edit_some_sheets()
   locked = saved_sheets.filter(_ => each(false, true))
   for sheet in locked { file_details.chmod("shop/{sheet.file()}", 0o444) }
@@ -288,13 +242,7 @@ test "after any kill, a read-only sheet is never replaced, and nothing is saved 
   }
 
   next = add_row(found, each(Sheet.inks, Sheet.tubs))
-  is_saved = {
-    save("shop", found, next)
-    true
-  } catch _ {
-    false
-  }
-
+  is_saved = try_to_save(found, next)
   expect if is_saved { on_disk() == next } else { [left, without, with_it].has(on_disk()) }
   for sheet in locked {
     expect on_disk().text(sheet) == left.text(sheet) and mode_of("shop/{sheet.file()}") == 0o444
@@ -307,14 +255,14 @@ test "a change to one sheet is whole in any case, so it's never refused" {
   save("shop", small_shop, Sheets { ..small_shop, tubs: mixed.tubs })
   Fs.files = Fs.at_snapshot().files
   _ = spoil_some_spares()
-  edit_by_hand(:tubs)
+  add_row_on_disk(:tubs)
   edited = on_disk()
   expect load("shop") == edited and on_disk() == edited and not io.exists(journal("shop"))
 }
 
 test "a start that's killed as it settles a save with no hidden sheets leaves it to the next" {
-  kill_a_save_after(1)
-  delete_the_spares()
+  kill_a_save_after(1, small_shop, mixed)
+  delete_hidden_sheets()
   changes = each(0..40)
   Fs.snapshot_at = changes
   _ = load("shop")
@@ -326,13 +274,7 @@ test "a start that's killed as it settles a save with no hidden sheets leaves it
 test "after a power cut, the next start has all of the change or none, and all if it was saved" {
   run_as_written()
   Fs.power_loss_after = each(0..60)
-  is_saved = {
-    save("shop", small_shop, mixed)
-    true
-  } catch _ {
-    false
-  }
-
+  is_saved = try_to_save(small_shop, mixed)
   Fs.restart(each(0..10))
   found = load("shop")
   expect found == mixed or (found == small_shop and not is_saved)
