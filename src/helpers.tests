@@ -63,3 +63,13 @@ pub const sample = Sheets {
   swatches: sample_swatches,
   tubs: sample_tubs,
 }
+
+// The sample's sheets, with or without other edits, once 750 g of Harbor Teal has been recorded.
+pub fn after_harbor_teal(texts: Sheets) -> Sheets {
+  inks = texts.inks
+    .replace("9200", "8961.2")
+    .replace("2600", "2588.7")
+    .replace("2200", "2015.3")
+    .replace("120", "70.3")
+  Sheets { ..texts, inks, tubs: texts.tubs.replace("A3,Lagoon,265.5\n", "") }
+}

@@ -5,6 +5,7 @@ import ./app { App }
 import ./books { Books }
 import ./keys { down, home }
 import ./sheets { Sheets }
+import ./shop_folder { files }
 import ./view
 
 // One run of the program. `frame` is the screen after the latest keys.
@@ -16,6 +17,13 @@ pub fn play(texts: Sheets, keys: Str, size: (Int, Int) = (80, 24)) -> Run {
   var state = App.new(Books.new("shop", texts)), session = ui.Session.new(size)
   frame = frame_after(keys, edit session, edit state)
   Run { state, session, frame }
+}
+
+// Starts on the files as they are, and searches for the sample's job: 750 g of teal on Black
+// cotton.
+pub fn start() -> Run {
+  run_as_written()
+  play(files(), "teal\r750\r{down}\r")
 }
 
 pub fn Run.press(edit self, keys: Str) { @frame = frame_after(keys, edit @session, edit @state) }
