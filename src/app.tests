@@ -37,6 +37,21 @@ test "a tub that's partly used stays, and an ink that isn't added keeps its cell
   expect run.highlighted().contains("Brewery Teal")
 }
 
+test "a whole tub is recorded, and its batch is still the job's for a new color" {
+  var run = start()
+  run.open("Brewery Teal")
+  run.press("wx\r")
+  expect run.rows().has("[green] Recorded 1,618.5 g of Brewery Teal")
+  expect files() == Sheets {
+    ..sample,
+    inks: sample.inks.replace("2200", "1757.6").replace("3100", "2776.3").replace("2600", "2567.6"),
+    tubs: sample.tubs.replace("A2,Sky,820\n", ""),
+  }
+
+  run.press("cteal\r")
+  expect run.shows("1,618.5 g of teal on Black cotton")
+}
+
 test "the way that's recorded is the chosen one" {
   var run = start()
   run.open("Brewery Teal")
@@ -120,6 +135,19 @@ test "a leftover's refusal says why, and can be corrected" {
   expect run.shows("A3 would hold more than 10,000 kg") and Fs.changes_tried == 0
   run.press("{erase} D1 \r")
   expect files().tubs == "{sample.tubs}D1,Lagoon,10000000.0\n"
+}
+
+test "a refusal doesn't carry over to a later question" {
+  var run = start()
+  run.keep("Harbor Teal", "180", "A1")
+  expect run.shows("A1 holds Seafoam")
+  run.press(escape)
+  run.press("l0\r")
+  expect run.shows("Give a weight from 0.1 g to 10000 kg, in steps of 0.1 g.")
+  run.press("{erase}50\r")
+  expect run.shows("In which tub?") and not run.shows("holds") and not run.shows("Give")
+  run.press("\r")
+  expect run.shows("Give the tub a name.")
 }
 
 test "the leftover is of the opened recipe, even if m now hides it" {

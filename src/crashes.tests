@@ -84,3 +84,24 @@ test "a sheet that's made read-only after a kill is left alone until it's writab
   run.record("Harbor Teal")
   expect files() == after_harbor_teal(sample) and has_only_the_sheets()
 }
+
+// The files are written out here, so that this fails if their names or their format ever change.
+test "a start takes back a save that an earlier version of the program left half done" {
+  run_as_written()
+  mixed = after_harbor_teal(sample)
+  journal = `{"replacements":[{"sheet":"inks","before":"INKS","after":"LESS"},`
+    + `{"sheet":"tubs","before":"TUBS","after":"FEWER"}]}`
+  filled = journal
+    .replace("INKS", sample.inks)
+    .replace("LESS", mixed.inks)
+    .replace("TUBS", sample.tubs)
+    .replace("FEWER", mixed.tubs)
+  io.save("shop/.inkfinder-saving.json", filled.replace("\n", `\n`))
+  io.save("shop/.inkfinder-inks-before.csv", sample.inks)
+  io.save("shop/.inkfinder-tubs-before.csv", sample.tubs)
+  io.save("shop/.inkfinder-tubs-after.csv", mixed.tubs)
+  io.save("shop/inks.csv", mixed.inks)
+
+  var run = start()
+  expect run.has_none_of_the_mix() and on_disk() == sample and has_only_the_sheets()
+}

@@ -2,7 +2,7 @@
 import sockets { FakeSignals }
 import system { FakeEnv, FakeLog, FakeStdin, FakeStdout }
 import unix { FakeTerminal }
-import ./helpers { small_shop }
+import ./helpers { sample, small_shop }
 import ./shop_folder { disk_with }
 
 with Env = FakeEnv { vars: Map(), arguments: ["shop"] },
@@ -40,6 +40,11 @@ test "it says so if there's no terminal" {
   expect main() == 1 and Log.lines.any(line => line.contains("can't use the terminal"))
 }
 
+test "with no folder, it asks for one" {
+  Env.arguments = []
+  expect main() == 2 and Log.lines.any(line => line.contains("FOLDER"))
+}
+
 test "a mistake in a sheet is reported with its row" {
   run_as_written()
   Fs.files["shop/tubs.csv"] = copy "tub,recipe,grams\nT1,Skye,5".bytes
@@ -53,6 +58,28 @@ test "a missing sheet is reported" {
   _ = Fs.files.swap_remove("shop/tubs.csv")
   expect main() == 1 and Log.lines.any(line => line.contains("shop/tubs.csv"))
   expect Stdout.out.is_empty()
+}
+
+test "a sheet that isn't UTF-8 is reported" {
+  run_as_written()
+  Fs.files["shop/inks.csv"] = concat([sample.inks, "Cr", [u8(0xe8)], "me,5\n"])
+  expect main() == 1 and Stdout.out.is_empty()
+  expect Log.lines.any(line => line.contains("inks.csv") and line.contains("it isn't UTF-8 text"))
+}
+
+test "a tub that's listed in two spacings is reported" {
+  run_as_written()
+  Fs.files = disk_with(sample).files
+  Fs.files["shop/tubs.csv"] = concat([sample.tubs, "Top shelf,Sky,5\ntop  shelf,Fog,5\n"])
+  expect main() == 1 and Stdout.out.is_empty()
+  expect Log.lines == [`inkfinder: tubs.csv, row 10: "top  shelf" is listed twice`]
+}
+
+test "an empty journal is reported, and left in place" {
+  run_as_written()
+  Fs.files["shop/.inkfinder-saving.json"] = []
+  expect main() == 1 and Stdout.out.is_empty() and Fs.files.has("shop/.inkfinder-saving.json")
+  expect Log.lines.any(line => line.contains(".inkfinder-saving.json"))
 }
 
 // Leaves the journal of a save to two sheets, which have both been edited since.

@@ -58,3 +58,21 @@ test "a recipe is pointed out once its last tub is used up, and not after that's
   run.press("u\r")
   expect not run.shows("Misspelled?")
 }
+
+test "a recipe is pointed out once its empty tub takes another, and not after that's taken back" {
+  run_as_written()
+  edit_by_hand(
+    :recipes,
+    "Fog,Black,2.5\n",
+    "Fog,Black,2.5\nPool,Mixing White,60\nPool,Process Blue,40\n",
+  )
+  edit_by_hand(:tubs, "Bubblegum,220\n", "Bubblegum,220\nD1,Pool,0\n")
+  var run = start()
+  expect not run.shows("Misspelled?")
+  run.keep("Harbor Teal", "180", "d1")
+  expect files().tubs == "{sample.tubs}D1,Harbor Teal,180.0\n"
+  expect run.shows("Kept 180.0 g of Harbor Teal in D1")
+  expect run.shows("Misspelled? Pool (recipes.csv, row 43) has no swatch or tub")
+  run.press("u\r")
+  expect not run.shows("Misspelled?")
+}

@@ -94,3 +94,17 @@ test "a refused save stays on the screen through a second Enter, until r" {
   run.press(down)
   expect not run.shows("Recorded")
 }
+
+test "a refused save outlasts r in an opened recipe, but not an r in the list that's refused" {
+  var run = start()
+  run.open("Harbor Teal")
+  edit_by_hand(:inks, "Green,120", "Green,lots")
+  run.press("x\r\rr")
+  expect run.shows("Harbor Teal: ΔE")
+  expect run.shows("Nothing was saved, since inks.csv has changed. Press r to read it.")
+  run.press(escape)
+  run.press("r")
+  expect run.shows("Nothing was read: inks.csv, row 12:") and not run.shows("Nothing was saved")
+  run.press(down)
+  expect not run.shows("Nothing was")
+}

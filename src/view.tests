@@ -11,6 +11,10 @@ const teal_on_black = "teal\r500\r{down}\r"
 // A window that's wide enough for each row to fit.
 const wide = (100, 24)
 
+test "behind the first question, it says what it has loaded" {
+  expect play(sample, "").shows("Loaded 14 recipes, 11 base inks and 7 leftover tubs.")
+}
+
 test "it asks for a color, an amount and a fabric in turn" {
   expect play(small_shop, "").text().contains("What color?")
   expect play(small_shop, "teal").text().contains("L 48.0 a -30.4 b -9.0")
