@@ -5,27 +5,23 @@ import ./grams { Batch }
 import ./shelf { Way }
 import ./sheets { Mistake, Sheet, Sheets }
 import ./shop { RecipeId, Shop }
-import ./storage { HalfSaved, MaybeHalfSaved }
+import ./storage { Unsettled }
 
 // A change to the shelf, by the names that the printer knows.
 pub type Deed = mix(weight: Batch, recipe: Text) | leftover(weight: Batch, recipe: Text, tub: Text)
 
 // Why the files are refused.
-pub type Unread =
-  | failed(io.Error)
-  | half_saved(HalfSaved)
-  | maybe_half_saved(MaybeHalfSaved)
-  | mistake(Mistake)
+pub type Unread = failed(io.Error) | unsettled(Unsettled) | mistake(Mistake)
 
 pub Unread is Shown {
   fn text(self) -> LogLine {
     match self {
       :failed(reason) => "{reason}"
-      :half_saved(half) => system.unquoted_line(
-        "a save that was cut short reached {half.has_it.file()} but not {half.lacks_it.file()}, and both have been edited since. Make them agree, and then delete {storage.journal_name} from their folder."
+      :unsettled(:half_saved(has_it, lacks_it)) => system.unquoted_line(
+        "a save that was cut short reached {has_it.file()} but not {lacks_it.file()}, and both have been edited since. Make them agree, and then delete {storage.journal_name} from their folder."
       )
-      :maybe_half_saved(doubt) => system.unquoted_line(
-        "a save was cut short, and {doubt.edited.file()} has been edited since, so there's no telling whether it has the change. Check both inks.csv and tubs.csv, make them agree, and then delete {storage.journal_name} from their folder."
+      :unsettled(:maybe_half_saved(edited)) => system.unquoted_line(
+        "a save was cut short, and {edited.file()} has been edited since, so there's no telling whether it has the change. Check both inks.csv and tubs.csv, make them agree, and then delete {storage.journal_name} from their folder."
       )
       :mistake(found) =>
         system.unquoted_line("{found.sheet.file()}, row {found.row}: {found.message}")
@@ -54,8 +50,7 @@ pub fn Books.load(folder: Path) -> Books {
   Books.new(folder, storage.load(folder)) catch e {
     fail match e {
       io.Error(reason) => Unread.failed(reason)
-      HalfSaved(half) => Unread.half_saved(half)
-      MaybeHalfSaved(doubt) => Unread.maybe_half_saved(doubt)
+      Unsettled(why) => Unread.unsettled(why)
       Mistake(found) => Unread.mistake(found)
     }
   }

@@ -13,12 +13,12 @@ import ./sheets { Sheet, Sheets }
 // power cut.
 pub type Unsaved = changed(Sheet) | failed(io.Error) | not_taken_back(io.Error)
 
-// A save was cut short between two files, and both have been edited since. So finishing it or
-// taking it back would lose an edit.
-pub data HalfSaved { has_it: Sheet, lacks_it: Sheet }
-
-// A save of two files was cut short, and nothing shows whether one that's been edited since has it.
-pub data MaybeHalfSaved { edited: Sheet }
+// Why a save that was cut short can be neither finished nor taken back.
+pub type Unsettled =
+  // It reached one sheet, and both have been edited since, so either course would lose an edit.
+  | half_saved(has_it: Sheet, lacks_it: Sheet)
+  // Nothing shows whether a sheet that's been edited since has it.
+  | maybe_half_saved(edited: Sheet)
 
 pub const journal_name = ".inkfinder-saving.json"
 
@@ -42,7 +42,7 @@ pub fn load(folder: Path) -> Sheets {
   change = unfinished_change(folder) else return texts
   version = change.version_to_keep(folder)
   for replacement in change.replacements {
-    if not replacement.look(folder).is_edited {
+    if replacement.look(folder) is :unedited(_) {
       texts.text(replacement.sheet) = replacement.text(version)
     }
   }
@@ -88,8 +88,11 @@ pub fn save(folder: Path, before: Sheets, after: Sheets) fails Unsaved {
     fail match e {
       Unsaved(why) => why
       io.Error(reason) => Unsaved.failed(reason)
-      HalfSaved(half) => Unsaved.changed(half.has_it)
-      MaybeHalfSaved(doubt) => Unsaved.changed(doubt.edited)
+
+      // Either way this sheet has been edited. So the printer is told to press r, as for any edit,
+      // and that tells him what to put right.
+      Unsettled(:half_saved(edited, _)) | Unsettled(:maybe_half_saved(edited)) =>
+        Unsaved.changed(edited)
     }
   }
 }
@@ -108,23 +111,28 @@ fn unfinished_change(folder: Path) -> Change? {
   json.decode_saved<Change>(saved) catch _ { fail io.error(journal(folder), :invalid) }
 }
 
-// A file that someone has edited can't be replaced, so it decides. Otherwise a change is kept only
-// if every file has it.
+// A sheet that someone has edited can't be replaced, so it decides. Otherwise a change is kept only
+// if every sheet has it.
 fn Change.version_to_keep(self, folder: Path) -> Version {
-  found = @replacements.map(replacement => replacement.look(folder))
-  if found.size > 1 and found.find_where(file => file.is_guess) is some(at) {
-    fail MaybeHalfSaved { edited: @replacements[at].sheet }
+  var has_it: Sheet? = none, lacks_it: Sheet? = none, is_complete = true
+  for replacement in @replacements {
+    match replacement.look(folder) {
+      :unedited(:after) => {}
+      :unedited(:before) => is_complete = false
+      :edited_from(:after) => has_it = has_it else replacement.sheet
+      :edited_from(:before) => lacks_it = lacks_it else replacement.sheet
+
+      // A change to one sheet can't be half made, so it doesn't matter whether that has it.
+      :edited_from_either if @replacements.size == 1 => {}
+      :edited_from_either => fail Unsettled.maybe_half_saved(replacement.sheet)
+    }
   }
 
-  has_it = found.find(Found { version: :after, is_edited: true })
-  lacks_it = found.find(Found { version: :before, is_edited: true })
   match (has_it, lacks_it) {
-    (some(one), some(other)) => fail HalfSaved {
-      has_it: @replacements[one].sheet,
-      lacks_it: @replacements[other].sheet,
-    }
+    (some(one), some(other)) => fail Unsettled.half_saved(one, other)
     (some(_), none) => :after
-    else => if found.all(file => file.version is :after) { :after } else { :before }
+    (none, some(_)) => :before
+    (none, none) => if is_complete { :after } else { :before }
   }
 }
 
@@ -165,10 +173,14 @@ fn Change.take_back(self, folder: Path) {
 // Once this returns, every file has that version, even after a power cut.
 fn Change.switch_to(self, version: Version, folder: Path) {
   for replacement in @replacements {
-    found = replacement.look(folder)
-    if found.version == version { continue }
-    if found.is_edited { fail Unsaved.changed(replacement.sheet) }
-    replacement.put(version, folder)
+    match replacement.look(folder) {
+      :unedited(found) => if found != version { replacement.put(version, folder) }
+      :edited_from(found) if found == version => {}
+
+      // Its new text is no longer waiting in a spare, so there's nothing left to finish.
+      :edited_from_either if version is :after => {}
+      :edited_from(_) | :edited_from_either => fail Unsaved.changed(replacement.sheet)
+    }
   }
 
   for replacement in @replacements { io.sync_parent(real_file(folder, replacement.sheet)) }
@@ -210,18 +222,25 @@ fn check_writable(file: Path) {
   if (file_details.metadata_of(opened).mode & 0o222) == 0 { fail io.error(file, :denied) }
 }
 
-// The version that a file has, or that it had when someone edited it.
-data Found { version: Version, is_edited: Bool, is_guess: Bool = false }
+// What has become of a sheet that a change is about.
+type Found =
+  | unedited(Version)
+  | edited_from(Version)  // It had that version when someone edited it.
+  | edited_from_either    // Nothing shows which version it had.
 
 fn Replacement.look(self, folder: Path) -> Found {
   text = text_in("{folder}/{@sheet.file()}")
-  if text == @before { return Found { version: :before, is_edited: false } }
-  if text == @after { return Found { version: :after, is_edited: false } }
-  if io.exists(spare(folder, @sheet, :after)) { return Found { version: :before, is_edited: true } }
+  if text == @before { return :unedited(:before) }
+  if text == @after { return :unedited(:after) }
+  if io.exists(spare(folder, @sheet, :after)) { return :edited_from(:before) }
 
-  // A spare is gone once it has taken the file's place, but also if someone has deleted it.
-  is_guess = not io.exists(spare(folder, @sheet, :before)) or @is_absent_from(text else "")
-  Found { version: :after, is_edited: true, is_guess }
+  // That spare is gone once it has taken the sheet's place, but also if someone has deleted it. So
+  // it's doubted if the other spare is gone too, or if the sheet shows none of the change.
+  if not io.exists(spare(folder, @sheet, :before)) or @is_absent_from(text else "") {
+    return :edited_from_either
+  }
+
+  :edited_from(:after)
 }
 
 // Whether a text has every line that this would take out, and none that it would put in.

@@ -171,7 +171,7 @@ test "if both files are edited after a kill, neither is replaced, and half a cha
   for sheet in [Sheet.inks, Sheet.tubs] { add_row_on_disk(sheet) }
   edited = on_disk()
   if is_half_saved {
-    expect load("shop") fails HalfSaved { has_it: :inks, lacks_it: :tubs }
+    expect load("shop") fails Unsettled.half_saved(:inks, :tubs)
     io.remove(journal("shop"))
   }
 
