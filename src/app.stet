@@ -3,11 +3,11 @@
 import ./books { Books, Deed, Unread }
 import ./color
 import ./grams { Batch }
+import ./journal { Unsaved }
 import ./search { Job, Search, Wanted }
 import ./sheets { Sheet }
 import ./shelf { Way }
 import ./shop { RecipeId, Refusal }
-import ./storage { Unsaved }
 
 pub type Question = color | amount | fabric | mix | leftover_weight | tub_name(Batch) | undo
 

@@ -2,10 +2,12 @@
 import io
 import system
 import ./grams { Batch }
+import ./journal
+import ./recovery { Unsettled }
 import ./shelf { Way }
 import ./sheets { Mistake, Sheet, Sheets }
 import ./shop { RecipeId, Shop }
-import ./storage { Unsettled }
+import ./storage
 
 // A change to the shelf, by the names that the printer knows.
 pub type Deed = mix(weight: Batch, recipe: Text) | leftover(weight: Batch, recipe: Text, tub: Text)
@@ -18,10 +20,10 @@ pub Unread is Shown {
     match self {
       :failed(reason) => "{reason}"
       :unsettled(:half_saved(has_it, lacks_it)) => system.unquoted_line(
-        "a save that was cut short reached {has_it.file()} but not {lacks_it.file()}, and both have been edited since. Make them agree, and then delete {storage.journal_name} from their folder."
+        "a save that was cut short reached {has_it.file()} but not {lacks_it.file()}, and both have been edited since. Make them agree, and then delete {journal.file_name} from their folder."
       )
       :unsettled(:maybe_half_saved(edited)) => system.unquoted_line(
-        "a save was cut short, and {edited.file()} has been edited since, so there's no telling whether it has the change. Check both inks.csv and tubs.csv, make them agree, and then delete {storage.journal_name} from their folder."
+        "a save was cut short, and {edited.file()} has been edited since, so there's no telling whether it has the change. Check both inks.csv and tubs.csv, make them agree, and then delete {journal.file_name} from their folder."
       )
       :mistake(found) =>
         system.unquoted_line("{found.sheet.file()}, row {found.row}: {found.message}")

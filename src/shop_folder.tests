@@ -2,6 +2,7 @@
 import file_details
 import io
 import system { FakeDisk }
+import ./journal
 import ./sheets { Sheet, Sheets }
 import ./storage
 
@@ -65,7 +66,7 @@ pub fn kill_a_save_after(replaced: Int, before: Sheets, after: Sheets) {
     disk.snapshot_at = changes
     with Fs, Disk, FileInfo, FileControl = edit disk { storage.save("shop", before, after) }
     Fs.files = disk.at_snapshot().files
-    if on_disk() == left and io.exists("shop/.inkfinder-saving.json") { return }
+    if io.exists(journal.path("shop")) and on_disk() == left { return }
   }
 
   panic("no kill leaves that")

@@ -5,11 +5,11 @@ import ./app { App, Notice }
 import ./books { Deed }
 import ./color
 import ./grams { Batch }
+import ./journal { Unsaved }
 import ./recipe_view
 import ./search { Job, Listing, Search }
 import ./shelf { Way }
 import ./shop { Refusal, Shop, Strays }
-import ./storage { Unsaved }
 import ./widgets { bad, bold, dim, good, warning }
 
 // This runs again after every key, so the state is changed only inside a handler.
