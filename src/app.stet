@@ -9,7 +9,15 @@ import ./sheets { Sheet }
 import ./shelf { Way }
 import ./shop { RecipeId, Refusal }
 
-pub type Question = color | amount | fabric | mix | leftover_weight | tub_name(Batch) | undo
+// A question holds the answers that lead up to it. The job itself is kept only by the search.
+pub type Question =
+  | color
+  | amount(Wanted)
+  | fabric(Wanted, Batch)
+  | mix
+  | leftover_weight
+  | tub_name(Batch)
+  | undo
 
 // What came of a change to the shelf, or of reading the files again.
 pub type Notice =
@@ -22,11 +30,7 @@ pub type Notice =
 pub type App {
   pub readonly books: Books,
   pub readonly fabrics: Frozen<List<(Text, Int)>>,
-  // The answers so far. The search starts once there are all three.
-  wanted: Wanted? = none,
-  batch: Batch? = none,
-  fabric: Text? = none,
-  pub search: Search? = none,
+  pub search: Search? = none,  // none until the first job has all three answers
   // The question on the screen, and the answer that's being given.
   pub readonly question: Question? = :color,
   pub typed: Text = "",
@@ -41,11 +45,11 @@ pub fn App.new(take books: Books) -> App {
   App { books, fabrics }
 }
 
-pub fn App.ask(edit self, question: Question) {
+pub fn App.ask(edit self, take question: Question) {
   @question = question
   @typed.clear()
   @is_refused = false
-  @highlighted_fabric = @fabrics.value.find_where(((name, _)) => @fabric == name) else 0
+  @highlighted_fabric = @fabrics.value.find_where(((name, _)) => @search?.job.fabric == name) else 0
 }
 
 pub fn App.cancel(edit self) { @question = none }
@@ -57,26 +61,27 @@ pub fn App.dismiss_notice(edit self) {
 
 pub fn App.answer_color(edit self) {
   lab = color.parse_wanted(@typed) else return @refuse()
-  @wanted = Wanted { name: @typed.trim(), color: lab }
-  @go_on()
+  wanted = Wanted { name: @typed.trim(), color: lab }
+  job = @search?.job else return @ask(:amount(wanted))
+  @search_for(Job { ..job, wanted })
 }
 
-pub fn App.answer_amount(edit self) {
+// The first job goes on to ask for its fabric, since a default could pass off results on white as
+// results on black.
+pub fn App.answer_amount(edit self, wanted: Wanted) {
   batch = @typed_weight() else return @refuse()
   if edit @search is some(current) {
     current.set_batch(batch)
     @question = none
   } else {
-    @batch = batch
-    @go_on()
+    @ask(:fabric(wanted, batch))
   }
 }
 
 fn App.typed_weight(self) -> Batch? { Batch.of(try grams.parse(@typed)) }
 
-pub fn App.answer_fabric(edit self) {
-  @fabric = @fabrics.value[@highlighted_fabric].0
-  @go_on()
+pub fn App.answer_fabric(edit self, wanted: Wanted, batch: Batch) {
+  @search_for(Job { wanted, batch, fabric: @fabrics.value[@highlighted_fabric].0 })
 }
 
 pub fn App.record_mix(edit self) {
@@ -129,11 +134,7 @@ pub fn App.reload(edit self) {
   }
 
   @fabrics = Frozen.of(@books.shop.fabrics())
-  if edit @search is some(current) {
-    current.move_to(@books.shop)
-    @fabric = current.job.fabric
-  }
-
+  if edit @search is some(current) { current.move_to(@books.shop) }
   @notice = :reloaded(changed, could_undo and @books.latest() is none)
 }
 
@@ -155,15 +156,10 @@ fn App.back_to_list(edit self, take notice: Notice) {
 
 fn App.refuse(edit self) { @is_refused = true }
 
-// Asks the next question, or searches if there's none left. The fabric is always asked for, since
-// a default could pass off results on white as results on black.
-fn App.go_on(edit self) {
-  claim if (old self).is_up_to_date() { @is_up_to_date() }
+fn App.search_for(edit self, take job: Job) {
+  claim @is_up_to_date()
 
-  wanted = @wanted else return @ask(:color)
-  batch = @search?.job.batch else @batch else return @ask(:amount)
-  fabric = @fabric else return @ask(:fabric)
   is_makeable_only = @search?.is_makeable_only else false
-  @search = Search.new(@books.shop, Job { wanted, batch, fabric }, is_makeable_only)
+  @search = Search.new(@books.shop, job, is_makeable_only)
   @question = none
 }

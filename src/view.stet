@@ -7,7 +7,7 @@ import ./color
 import ./grams { Batch }
 import ./journal { Unsaved }
 import ./recipe_view
-import ./search { Job, Listing, Search }
+import ./search { Job, Listing, Search, Wanted }
 import ./shelf { Way }
 import ./shop { Refusal, Shop, Strays }
 import ./widgets { bad, bold, dim, good, warning }
@@ -20,7 +20,8 @@ pub fn show(edit state: App) {
   })
 
   if edit state.search is some(current) {
-    job_line(current.job)
+    job = copy current.job
+    job_line(job)
     if current.opened is some(open) {
       recipe_view.show(edit current, copy open)
       if current.can_be_recorded() and ui.is_pressed(:char('x'), help: "record mix") {
@@ -32,7 +33,7 @@ pub fn show(edit state: App) {
       results(edit current)
       if current.strays is some(strays) { strays_line(current.shop.value, strays) }
       if ui.is_pressed(:char('c'), help: "color") { state.ask(:color) }
-      if ui.is_pressed(:char('f'), help: "fabric") { state.ask(:fabric) }
+      if ui.is_pressed(:char('f'), help: "fabric") { state.ask(:fabric(job.wanted, job.batch)) }
       if state.books.latest() is not none and ui.is_pressed(:char('u'), help: "undo") {
         state.ask(:undo)
       }
@@ -41,7 +42,7 @@ pub fn show(edit state: App) {
     }
 
     if state.notice is some(notice) { notice_line(notice) }
-    if ui.is_pressed(:char('a'), help: "amount") { state.ask(:amount) }
+    if ui.is_pressed(:char('a'), help: "amount") { state.ask(:amount(job.wanted)) }
     if ui.is_pressed(:char('q'), help: "quit") { ui.quit() }
     if state.question is none { ui.key_help() } else { ui.label("") }
   } else {
@@ -50,8 +51,8 @@ pub fn show(edit state: App) {
 
   match state.question {
     some(:color) => color_dialog(edit state)
-    some(:amount) => amount_dialog(edit state)
-    some(:fabric) => fabric_dialog(edit state)
+    some(:amount(wanted)) => amount_dialog(edit state, wanted)
+    some(:fabric(wanted, batch)) => fabric_dialog(edit state, wanted, batch)
     some(:mix) => mix_dialog(edit state)
     some(:leftover_weight) => leftover_dialog(edit state)
     some(:tub_name(weight)) => tub_dialog(edit state, weight)
@@ -198,15 +199,15 @@ fn color_dialog(edit state: App) {
 
 const weight_advice = "Give a weight from 0.1 g to 10000 kg, in steps of 0.1 g."
 
-fn amount_dialog(edit state: App) {
+fn amount_dialog(edit state: App, wanted: Wanted) {
   ui.dialog("amount", "How much ink?", width: :fixed(60), () => {
-    if answer_input(edit state, "grams, as in 750, or 1.5 kg") { state.answer_amount() }
+    if answer_input(edit state, "grams, as in 750, or 1.5 kg") { state.answer_amount(wanted) }
     refusal(state, weight_advice)
     dialog_keys(edit state)
   })
 }
 
-fn fabric_dialog(edit state: App) {
+fn fabric_dialog(edit state: App, wanted: Wanted, batch: Batch) {
   ui.dialog("fabric", "On what fabric?", width: :fixed(60), () => {
     count = state.fabrics.value.size
     state.highlighted_fabric = ui.list(
@@ -222,7 +223,7 @@ fn fabric_dialog(edit state: App) {
         })
       },
     )
-    if ui.is_pressed(:enter, help: "choose") { state.answer_fabric() }
+    if ui.is_pressed(:enter, help: "choose") { state.answer_fabric(wanted, batch) }
     ui.label("")
     dialog_keys(edit state)
   })
