@@ -19,6 +19,9 @@ pub type Question =
   | tub_name(Batch)
   | undo
 
+// Why an answer was refused.
+pub type BadAnswer = not_a_color | not_a_weight | wrong_tub(Refusal)
+
 // What came of a change to the shelf, or of reading the files again.
 pub type Notice =
   | done(Deed)
@@ -35,8 +38,7 @@ pub type App {
   pub readonly question: Question? = :color,
   pub typed: Text = "",
   pub highlighted_fabric: Size = 0,
-  pub is_refused: Bool = false,
-  pub readonly tub_refusal: Refusal? = none,  // why the latest name was refused
+  pub refusal: BadAnswer? = none,  // until the answer is changed, or the question goes
   pub notice: Notice? = none,
 }
 
@@ -48,11 +50,11 @@ pub fn App.new(take books: Books) -> App {
 pub fn App.ask(edit self, take question: Question) {
   @question = question
   @typed.clear()
-  @is_refused = false
+  @refusal = none
   @highlighted_fabric = @fabrics.value.find_where(((name, _)) => @search?.job.fabric == name) else 0
 }
 
-pub fn App.cancel(edit self) { @question = none }
+pub fn App.cancel(edit self) { (@question, @refusal) = (none, none) }
 
 // A change that wasn't saved mustn't be missed, so its notice stays until another takes its place.
 pub fn App.dismiss_notice(edit self) {
@@ -60,7 +62,7 @@ pub fn App.dismiss_notice(edit self) {
 }
 
 pub fn App.answer_color(edit self) {
-  lab = color.parse_wanted(@typed) else return @refuse()
+  lab = color.parse_wanted(@typed) else return @refuse(:not_a_color)
   wanted = Wanted { name: @typed.trim(), color: lab }
   job = @search?.job else return @ask(:amount(wanted))
   @search_for(Job { ..job, wanted })
@@ -69,7 +71,7 @@ pub fn App.answer_color(edit self) {
 // The first job goes on to ask for its fabric, since a default could pass off results on white as
 // results on black.
 pub fn App.answer_amount(edit self, wanted: Wanted) {
-  batch = @typed_weight() else return @refuse()
+  batch = @typed_weight() else return @refuse(:not_a_weight)
   if edit @search is some(current) {
     current.set_batch(batch)
     @question = none
@@ -93,7 +95,7 @@ pub fn App.record_mix(edit self) {
 }
 
 pub fn App.answer_leftover_weight(edit self) {
-  weight = @typed_weight() else return @refuse()
+  weight = @typed_weight() else return @refuse(:not_a_weight)
   @ask(:tub_name(weight))
 }
 
@@ -103,7 +105,7 @@ pub fn App.keep_leftover(edit self, weight: Batch) {
   (recipe, _) = @chosen()
   deed = @books.keep(recipe, weight, @typed) catch e {
     match e {
-      Refusal(why) => (@tub_refusal, @is_refused) = (why, true)
+      Refusal(why) => @refuse(:wrong_tub(why))
       Unsaved(why) => @back_to_list(:unsaved(why))
     }
 
@@ -154,7 +156,7 @@ fn App.back_to_list(edit self, take notice: Notice) {
   (@question, @notice) = (none, notice)
 }
 
-fn App.refuse(edit self) { @is_refused = true }
+fn App.refuse(edit self, take why: BadAnswer) { @refusal = why }
 
 fn App.search_for(edit self, take job: Job) {
   claim @is_up_to_date()

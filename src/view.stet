@@ -1,7 +1,7 @@
 // The screen and its keys: the job at the top, its results, and a dialog for each question.
 import extra/term_ui as ui
 import extra/tui { Run }
-import ./app { App, Notice }
+import ./app { App, BadAnswer, Notice }
 import ./books { Deed }
 import ./color
 import ./grams { Batch }
@@ -190,19 +190,17 @@ fn color_dialog(edit state: App) {
     if color.parse_wanted(state.typed) is some(shade) {
       ui.styled_text([widgets.patch(shade, 8), Run { text: " {shade.describe()}" }], wraps: false)
     } else {
-      refusal(state, "Give a name, six hex digits, or L (0 to 100), a and b.")
+      refusal_line(state.refusal)
     }
 
     dialog_keys(edit state)
   })
 }
 
-const weight_advice = "Give a weight from 0.1 g to 10000 kg, in steps of 0.1 g."
-
 fn amount_dialog(edit state: App, wanted: Wanted) {
   ui.dialog("amount", "How much ink?", width: :fixed(60), () => {
     if answer_input(edit state, "grams, as in 750, or 1.5 kg") { state.answer_amount(wanted) }
-    refusal(state, weight_advice)
+    refusal_line(state.refusal)
     dialog_keys(edit state)
   })
 }
@@ -250,7 +248,7 @@ fn leftover_dialog(edit state: App) {
   ui.dialog("leftover", "How much is left over?", width: :fixed(60), () => {
     ui.text("{opened_name(state)}, without its tub")
     if answer_input(edit state, "grams, as in 180, or 0.5 kg") { state.answer_leftover_weight() }
-    refusal(state, weight_advice)
+    refusal_line(state.refusal)
     dialog_keys(edit state)
   })
 }
@@ -263,25 +261,12 @@ fn tub_dialog(edit state: App, weight: Batch) {
       state.keep_leftover(weight)
     }
 
-    if state.is_refused and state.tub_refusal is some(why) {
-      ui.text(why_refused(why), style: bad)
-    } else {
-      ui.label("")
-    }
-
+    refusal_line(state.refusal)
     dialog_keys(edit state)
   })
 }
 
 fn opened_name(state: App) -> Text { state.books.shop.recipes[state.chosen().0].name }
-
-fn why_refused(why: Refusal) -> Text {
-  match why {
-    :blank_name => "Give the tub a name."
-    :other_recipe(tub, recipe) => "{tub} holds {recipe}"
-    :too_heavy(tub) => "{tub} would hold more than 10,000 kg"
-  }
-}
 
 fn undo_dialog(edit state: App) {
   name = deed_name(state.books.latest() else panic("there's nothing to undo"))
@@ -296,12 +281,27 @@ fn undo_dialog(edit state: App) {
 // Returns true at Enter. A refusal is shown until the answer is changed.
 fn answer_input(edit state: App, example: Str) -> Bool {
   is_entered = ui.text_input("answer", edit state.typed, placeholder: example)
-  if ui.has_changed("typed", state.typed) { state.is_refused = false }
+  if ui.has_changed("typed", state.typed) { state.refusal = none }
   is_entered
 }
 
-fn refusal(state: App, advice: Str) {
-  ui.label(if state.is_refused { advice } else { "" }, style: bad)
+fn refusal_line(refusal: BadAnswer?) {
+  match refusal {
+    none => ui.label("")
+    some(:not_a_color) =>
+      ui.label("Give a name, six hex digits, or L (0 to 100), a and b.", style: bad)
+    some(:not_a_weight) =>
+      ui.label("Give a weight from 0.1 g to 10000 kg, in steps of 0.1 g.", style: bad)
+    some(:wrong_tub(why)) => ui.text(why_wrong_tub(why), style: bad)
+  }
+}
+
+fn why_wrong_tub(why: Refusal) -> Text {
+  match why {
+    :blank_name => "Give the tub a name."
+    :other_recipe(tub, recipe) => "{tub} holds {recipe}"
+    :too_heavy(tub) => "{tub} would hold more than 10,000 kg"
+  }
 }
 
 // Before the first search there's nothing to go back to.
