@@ -1,8 +1,6 @@
 // The shop as its files have it. Every change goes through here, and is saved before it's shown.
 import io
-import system
 import ./grams { Batch }
-import ./journal
 import ./recovery { Unsettled }
 import ./shelf { Way }
 import ./sheets { Mistake, Sheet, Sheets }
@@ -14,22 +12,6 @@ pub type Deed = mix(weight: Batch, recipe: Text) | leftover(weight: Batch, recip
 
 // Why the files are refused.
 pub type Unread = failed(io.Error) | unsettled(Unsettled) | mistake(Mistake)
-
-pub Unread is Shown {
-  fn text(self) -> LogLine {
-    match self {
-      :failed(reason) => "{reason}"
-      :unsettled(:half_saved(has_it, lacks_it)) => system.unquoted_line(
-        "a save that was cut short reached {has_it.file()} but not {lacks_it.file()}, and both have been edited since. Make them agree, and then delete {journal.file_name} from their folder."
-      )
-      :unsettled(:maybe_half_saved(edited)) => system.unquoted_line(
-        "a save was cut short, and {edited.file()} has been edited since, so there's no telling whether it has the change. Check both inks.csv and tubs.csv, make them agree, and then delete {journal.file_name} from their folder."
-      )
-      :mistake(found) =>
-        system.unquoted_line("{found.sheet.file()}, row {found.row}: {found.message}")
-    }
-  }
-}
 
 // A change, and the two sheets as they were before it.
 data Entry { deed: Deed, inks: Text, tubs: Text }

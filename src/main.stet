@@ -8,6 +8,7 @@ import terminal
 import extra/term_ui as ui
 import ./app { App }
 import ./books { Books }
+import ./notices
 import ./view
 
 // Finds the closest past ink mixes for a color. FOLDER holds inks.csv, recipes.csv, swatches.csv
@@ -34,7 +35,10 @@ fn run_on_screen(edit app: App) -> ui.Ending {
 
 fn main() -> u8 {
   options = cli.read<Options>("inkfinder") catch e { return cli.report(e) }
-  loaded = Books.load(options.folder.path()) catch why { return io.report(1, "inkfinder: {why}") }
+  loaded = Books.load(options.folder.path()) catch why {
+    return io.report(1, "inkfinder: {notices.why_unread(why)}")
+  }
+
   var app = App.new(loaded)
   ending = run_on_screen(edit app) catch e {
     return io.report(1, "inkfinder: can't use the terminal: {e}")

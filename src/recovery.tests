@@ -4,6 +4,7 @@ import io
 import sim
 import ./books { Books }
 import ./helpers { small_shop }
+import ./notices
 import ./shop_folder {
   delete_hidden_sheets, disk_with, has_only_the_sheets, hidden_sheets, kill_a_save_after, mode_of,
   on_disk, try_to_save,
@@ -110,7 +111,7 @@ test "whatever becomes of the hidden sheets, there's all of the change or none, 
     // It may refuse only if there's an edit to each sheet, or an edit and a spoiled spare.
     edits = saved_sheets.count(sheet => without.text(sheet) != small_shop.text(sheet))
     expect edits == 2 or (edits == 1 and is_spoiled)
-    expect "{why}".contains("delete {journal.file_name}") and Fs.files == files
+    expect "{notices.why_unread(why)}".contains("delete {journal.file_name}") and Fs.files == files
     io.remove(journal.path("shop"))
   } else {
     expect on_disk() == without or on_disk() == with_it

@@ -1,11 +1,10 @@
 // The screen and its keys: the job at the top, its results, and a dialog for each question.
 import extra/term_ui as ui
 import extra/tui { Run }
-import ./app { App, BadAnswer, Notice }
-import ./books { Deed }
+import ./app { App, BadAnswer }
 import ./color
 import ./grams { Batch }
-import ./journal { Unsaved }
+import ./notices
 import ./recipe_view
 import ./search { Job, Listing, Search, Wanted }
 import ./shelf { Way }
@@ -41,7 +40,7 @@ pub fn show(edit state: App) {
       if ui.is_pressed(:char('r'), help: "read") { state.reload() }
     }
 
-    if state.notice is some(notice) { notice_line(notice) }
+    if state.notice is some(notice) { notices.show(notice) }
     if ui.is_pressed(:char('a'), help: "amount") { state.ask(:amount(job.wanted)) }
     if ui.is_pressed(:char('q'), help: "quit") { ui.quit() }
     if state.question is none { ui.key_help() } else { ui.label("") }
@@ -147,40 +146,6 @@ fn strays_line(stocked: Shop, strays: Strays) {
   ui.column(height: :at_most(8), () => ui.text(line, style: warning))
 }
 
-fn notice_line(notice: Notice) {
-  match notice {
-    :done(:mix(weight, recipe)) => ui.text("Recorded {grams.show(weight)} of {recipe}", style: good)
-    :done(:leftover(weight, recipe, tub)) =>
-      ui.text("Kept {grams.show(weight)} of {recipe} in {tub}", style: good)
-    :undone(deed) => ui.text("Took back the {deed_name(deed)}", style: good)
-    :unsaved(why) => ui.text(why_unsaved(why), style: bad)
-    :reloaded(changed, _) if changed.is_empty() => ui.text("No file has changed", style: good)
-    :reloaded(changed, has_ended_undo) => {
-      ui.text("Read the changes in {changed.map(sheet => sheet.file()).join(", ")}", style: good)
-      if has_ended_undo {
-        ui.text("Earlier mixes and leftovers can no longer be taken back")
-      }
-    }
-    :unread(why) => ui.text("Nothing was read: {why}", style: bad)
-  }
-}
-
-fn deed_name(deed: Deed) -> Text {
-  match deed {
-    :mix(weight, recipe) => "mix of {grams.show(weight)} of {recipe}"
-    :leftover(weight, recipe, tub) => "leftover of {grams.show(weight)} of {recipe} in {tub}"
-  }
-}
-
-fn why_unsaved(why: Unsaved) -> Text {
-  match why {
-    :changed(sheet) => "Nothing was saved, since {sheet.file()} has changed. Press r to read it."
-    :failed(reason) => "Nothing was saved: {reason.unquoted()}"
-    :not_taken_back(reason) =>
-      "The save failed, and so did taking it back: {reason.unquoted()}. Quit and restart."
-  }
-}
-
 fn color_dialog(edit state: App) {
   ui.dialog("color", "What color?", width: :fixed(60), () => {
     if answer_input(edit state, "teal, #008080, or L*a*b* such as 48 -30 -9") {
@@ -269,7 +234,7 @@ fn tub_dialog(edit state: App, weight: Batch) {
 fn opened_name(state: App) -> Text { state.books.shop.recipes[state.chosen().0].name }
 
 fn undo_dialog(edit state: App) {
-  name = deed_name(state.books.latest() else panic("there's nothing to undo"))
+  name = notices.deed_name(state.books.latest() else panic("there's nothing to undo"))
   ui.dialog("undo", "Take this back?", width: :fixed(60), () => {
     ui.text("The {name}")
     if ui.is_pressed(:enter, help: "undo") { state.undo() }

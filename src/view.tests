@@ -1,6 +1,7 @@
 // Presses keys, and reads what's drawn. Nothing here touches the files.
 import io
 import ./helpers { sample, small_shop }
+import ./journal { Unsaved }
 import ./keys { backspace, down, escape, up }
 import ./mix
 import ./runs { play }
