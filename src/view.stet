@@ -1,14 +1,14 @@
 // The screen and its keys: the job at the top, its results, and a dialog for each question.
 import extra/term_ui as ui
 import extra/tui { Run }
-import ./app { App, BadAnswer }
-import ./color
-import ./grams { Batch }
+import ./app { App }
+import ./dialogs
+import ./grams
 import ./notices
 import ./recipe_view
-import ./search { Job, Listing, Search, Wanted }
+import ./search { Job, Listing, Search }
 import ./shelf { Way }
-import ./shop { Refusal, Shop, Strays }
+import ./shop { Shop, Strays }
 import ./widgets { bad, bold, dim, good, warning }
 
 // This runs again after every key, so the state is changed only inside a handler.
@@ -48,16 +48,7 @@ pub fn show(edit state: App) {
     welcome(state)
   }
 
-  match state.question {
-    some(:color) => color_dialog(edit state)
-    some(:amount(wanted)) => amount_dialog(edit state, wanted)
-    some(:fabric(wanted, batch)) => fabric_dialog(edit state, wanted, batch)
-    some(:mix) => mix_dialog(edit state)
-    some(:leftover_weight) => leftover_dialog(edit state)
-    some(:tub_name(weight)) => tub_dialog(edit state, weight)
-    some(:undo) => undo_dialog(edit state)
-    none => {}
-  }
+  if state.question is some(question) { dialogs.show(edit state, copy question) }
 }
 
 fn welcome(state: App) {
@@ -144,138 +135,4 @@ fn strays_line(stocked: Shop, strays: Strays) {
 
   // No key clears this line, so a paragraph pasted as a name mustn't crowd out the rest.
   ui.column(height: :at_most(8), () => ui.text(line, style: warning))
-}
-
-fn color_dialog(edit state: App) {
-  ui.dialog("color", "What color?", width: :fixed(60), () => {
-    if answer_input(edit state, "teal, #008080, or L*a*b* such as 48 -30 -9") {
-      state.answer_color()
-    }
-
-    if color.parse_wanted(state.typed) is some(shade) {
-      ui.styled_text([widgets.patch(shade, 8), Run { text: " {shade.describe()}" }], wraps: false)
-    } else {
-      refusal_line(state.refusal)
-    }
-
-    dialog_keys(edit state)
-  })
-}
-
-fn amount_dialog(edit state: App, wanted: Wanted) {
-  ui.dialog("amount", "How much ink?", width: :fixed(60), () => {
-    if answer_input(edit state, "grams, as in 750, or 1.5 kg") { state.answer_amount(wanted) }
-    refusal_line(state.refusal)
-    dialog_keys(edit state)
-  })
-}
-
-fn fabric_dialog(edit state: App, wanted: Wanted, batch: Batch) {
-  ui.dialog("fabric", "On what fabric?", width: :fixed(60), () => {
-    count = state.fabrics.value.size
-    state.highlighted_fabric = ui.list(
-      "fabrics",
-      count,
-      state.highlighted_fabric,
-      height: :at_most(10),
-      item: at => {
-        (name, measured) = state.fabrics.value[at]
-        ui.row(gap: 1, () => {
-          ui.text(name, width: :fill)
-          ui.label(measured.with_noun("recipe", "recipes"), style: dim)
-        })
-      },
-    )
-    if ui.is_pressed(:enter, help: "choose") { state.answer_fabric(wanted, batch) }
-    ui.label("")
-    dialog_keys(edit state)
-  })
-}
-
-fn mix_dialog(edit state: App) {
-  (recipe, way) = state.chosen()
-  stocked = state.books.shop
-  start = if way.tub is some(at) {
-    "{grams.show(way.plan.from_leftover)} of {stocked.tubs[at].name}"
-  } else {
-    "base inks alone"
-  }
-
-  ui.dialog("mix", "Record this mix?", width: :fixed(60), () => {
-    ui.text("{grams.show(way.plan.batch)} of {stocked.recipes[recipe].name}, from {start}")
-    if ui.is_pressed(:enter, help: "record") { state.record_mix() }
-    ui.label("")
-    dialog_keys(edit state)
-  })
-}
-
-fn leftover_dialog(edit state: App) {
-  ui.dialog("leftover", "How much is left over?", width: :fixed(60), () => {
-    ui.text("{opened_name(state)}, without its tub")
-    if answer_input(edit state, "grams, as in 180, or 0.5 kg") { state.answer_leftover_weight() }
-    refusal_line(state.refusal)
-    dialog_keys(edit state)
-  })
-}
-
-fn tub_dialog(edit state: App, weight: Batch) {
-  recipe = opened_name(state)
-  ui.dialog("tub", "In which tub?", width: :fixed(60), () => {
-    ui.text("{grams.show(weight)} of {recipe}")
-    if answer_input(edit state, "a new name, or a tub that's empty or has this recipe") {
-      state.keep_leftover(weight)
-    }
-
-    refusal_line(state.refusal)
-    dialog_keys(edit state)
-  })
-}
-
-fn opened_name(state: App) -> Text { state.books.shop.recipes[state.chosen().0].name }
-
-fn undo_dialog(edit state: App) {
-  name = notices.deed_name(state.books.latest() else panic("there's nothing to undo"))
-  ui.dialog("undo", "Take this back?", width: :fixed(60), () => {
-    ui.text("The {name}")
-    if ui.is_pressed(:enter, help: "undo") { state.undo() }
-    ui.label("")
-    dialog_keys(edit state)
-  })
-}
-
-// Returns true at Enter. A refusal is shown until the answer is changed.
-fn answer_input(edit state: App, example: Str) -> Bool {
-  is_entered = ui.text_input("answer", edit state.typed, placeholder: example)
-  if ui.has_changed("typed", state.typed) { state.refusal = none }
-  is_entered
-}
-
-fn refusal_line(refusal: BadAnswer?) {
-  match refusal {
-    none => ui.label("")
-    some(:not_a_color) =>
-      ui.label("Give a name, six hex digits, or L (0 to 100), a and b.", style: bad)
-    some(:not_a_weight) =>
-      ui.label("Give a weight from 0.1 g to 10000 kg, in steps of 0.1 g.", style: bad)
-    some(:wrong_tub(why)) => ui.text(why_wrong_tub(why), style: bad)
-  }
-}
-
-fn why_wrong_tub(why: Refusal) -> Text {
-  match why {
-    :blank_name => "Give the tub a name."
-    :other_recipe(tub, recipe) => "{tub} holds {recipe}"
-    :too_heavy(tub) => "{tub} would hold more than 10,000 kg"
-  }
-}
-
-// Before the first search there's nothing to go back to.
-fn dialog_keys(edit state: App) {
-  if state.search is none {
-    if ui.is_pressed(:escape, help: "quit") { ui.quit() }
-  } else if ui.is_pressed(:escape, help: "cancel") {
-    state.cancel()
-  }
-
-  ui.key_help()
 }
