@@ -1,6 +1,7 @@
-// The screen for an opened recipe: its color, the ways to make it, and what to weigh.
+// The screen for an opened recipe: its color, the ways to make it, what to weigh, and its keys.
 import extra/term_ui as ui
 import extra/tui { Run, Style }
+import ./app { App }
 import ./color { Lab }
 import ./grams { Grams }
 import ./search { Opened, Search }
@@ -8,7 +9,10 @@ import ./shelf { Way }
 import ./shop { Match, Shop }
 import ./widgets { bad, bold, dim, good }
 
-pub fn show(edit current: Search, open: Opened) {
+// The keys are offered in the order that they're written here.
+pub fn show(edit state: App) {
+  edit current = state.search else panic("there's no search")
+  open = copy current.opened else panic("no recipe is open")
   comparison(current, open.found)
   ui.with_size((_, rows) => {
     // Each panel has two borders and a heading. The weights get more of what's left.
@@ -23,6 +27,9 @@ pub fn show(edit current: Search, open: Opened) {
       and ui.is_pressed(:char('w'), help: "use the whole tub ({grams.show(batch)} batch)") {
     current.set_batch(batch)
   }
+
+  if current.can_be_recorded() and ui.is_pressed(:char('x'), help: "record mix") { state.ask(:mix) }
+  if ui.is_pressed(:char('l'), help: "keep leftover") { state.ask(:leftover_weight) }
 }
 
 // The fabric that's named here is the swatch's own, and not the job's.

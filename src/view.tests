@@ -6,6 +6,7 @@ import ./keys { backspace, down, escape, up }
 import ./mix
 import ./runs { play }
 import ./sheets { Sheets }
+import ./shelf
 
 const teal_on_black = "teal\r500\r{down}\r"
 
