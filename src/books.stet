@@ -4,7 +4,7 @@ import ./grams { Batch }
 import ./recovery { Unsettled }
 import ./shelf { Way }
 import ./sheets { Mistake, Sheet, Sheets }
-import ./shop { RecipeId, Shop }
+import ./shop { RecipeId, Shop, Strays }
 import ./storage
 
 // A change to the shelf, by the names that the printer knows.
@@ -21,13 +21,17 @@ pub type Books {
   folder: Path,
   texts: Frozen<Sheets>,  // as they were last read or written
   pub readonly shop: Frozen<Shop>,
+  pub readonly strays: Strays?,  // kept, since finding them at every key would be slow
   history: List<Frozen<Entry>> = [],
 }
   // The shop is the one that a restart would read from those texts.
   claim @texts.value.to_shop() returns stocked and identical(@shop.value, stocked)
+  claim @strays == @shop.strays()
 
+// All that follows from the texts is worked out here, for a start, for r and after each change.
 pub fn Books.new(take folder: Path, take texts: Sheets) -> Books {
-  Books { folder, shop: Frozen.of(texts.to_shop()), texts: Frozen.of(texts) }
+  stocked = Frozen.of(texts.to_shop())
+  Books { folder, strays: stocked.strays(), shop: stocked, texts: Frozen.of(texts) }
 }
 
 pub fn Books.load(folder: Path) -> Books {
@@ -114,8 +118,7 @@ pub fn Books.undo(edit self) -> Deed {
   claim if succeeds { (old self).can_go_back_to(self) }
 
   entry = copy @history.last() else panic("there's nothing to undo")
-  texts = @texts_before(entry.value)
-  @save(texts, read_back(texts))
+  @save(@read_back(@texts_before(entry.value)))
   _ = @history.pop()
   entry.deed
 }
@@ -123,20 +126,20 @@ pub fn Books.undo(edit self) -> Deed {
 fn Books.enter(edit self, deed: Deed, changed: Shop) {
   entry = Entry { deed, inks: @texts.inks, tubs: @texts.tubs }
   texts = @texts.with_stock_of(changed) catch _ { panic("the sheets have been read before") }
-  stocked = read_back(texts)
-  if stocked != changed { panic("the changed sheets don't say what they should") }
-  @save(texts, stocked)
+  next = @read_back(texts)
+  if next.shop.value != changed { panic("the changed sheets don't say what they should") }
+  @save(next)
   @history.push(Frozen.of(entry))
 }
 
 // A changed shop is read from its sheets, just as a restart would read it.
-fn read_back(texts: Sheets) -> Shop {
-  texts.to_shop() catch mistake { panic("the changed sheets can't be read: {mistake.message}") }
+fn Books.read_back(self, take texts: Sheets) -> Books {
+  Books.new(@folder, texts) catch mistake {
+    panic("the changed sheets can't be read: {mistake.message}")
+  }
 }
 
-fn Books.save(edit self, take texts: Sheets, take stocked: Shop) {
-  proved require texts.to_shop() returns read and identical(stocked, read)
-
-  storage.save(@folder, @texts.value, texts)
-  (@texts, @shop) = (Frozen.of(texts), Frozen.of(stocked))
+fn Books.save(edit self, take next: Books) {
+  storage.save(@folder, @texts.value, next.texts.value)
+  self = Books { ..next, history: @history }
 }

@@ -10,7 +10,7 @@ import ./widgets { bad, dim, good, warning }
 pub fn show(edit state: App) {
   edit current = state.search else panic("there's no search")
   results(edit current)
-  if current.strays is some(strays) { strays_line(current.shop.value, strays) }
+  if state.books.strays is some(strays) { strays_line(state.books.shop.value, strays) }
 
   if not current.listings.value.is_empty() and ui.is_pressed(:enter, help: "open") {
     current.open_selected()

@@ -4,7 +4,7 @@ import ./grams { Batch }
 import ./mix
 import ./names { name_key }
 import ./shelf { Supply, Way }
-import ./shop { Match, Recipe, RecipeId, Shop, Strays, Swatch }
+import ./shop { Match, Recipe, RecipeId, Shop, Swatch }
 
 // `name` is the color as it was typed.
 pub data Wanted { name: Text, color: Lab }
@@ -19,7 +19,6 @@ pub type Search {
   pub readonly shop: Frozen<Shop>,
   pub readonly job: Job,
   pub readonly listings: Frozen<List<Listing>>,
-  pub readonly strays: Strays?,
   pub readonly is_makeable_only: Bool,
   pub selected: Size = 0,
   pub readonly opened: Opened? = none,
@@ -35,7 +34,6 @@ pub type Search {
 
   // The list is never out of date, so all that `list` claims is true of it for the current job.
   claim identical(@listings.value, list(@shop.value, @job, @is_makeable_only))
-  claim @strays == @shop.strays()
 
   // An opened color is one of the ranking's.
   claim if @opened is some(open) {
@@ -53,7 +51,7 @@ pub fn Search.new(take stocked: Frozen<Shop>, take job: Job, is_makeable_only: B
   claim result.is_makeable_only == is_makeable_only and result.opened is none
 
   listings = Frozen.of(list(stocked.value, job, is_makeable_only))
-  Search { shop: stocked, job, listings, strays: stocked.strays(), is_makeable_only }
+  Search { shop: stocked, job, listings, is_makeable_only }
 }
 
 fn list(stocked: Shop, job: Job, is_makeable_only: Bool) -> List<Listing> {
@@ -177,7 +175,6 @@ pub fn Search.restock(edit self, take stocked: Frozen<Shop>) {
 
   listings = list(stocked.value, @job, @is_makeable_only)
   @selected = @place_in(listings)
-  @strays = stocked.strays()
   (@shop, @listings, @opened) = (stocked, Frozen.of(listings), none)
 }
 
