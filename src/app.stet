@@ -136,7 +136,7 @@ pub fn App.reload(edit self) {
   }
 
   @fabrics = Frozen.of(@books.shop.fabrics())
-  if edit @search is some(current) { current.move_to(@books.shop) }
+  if edit @search is some(current) { current.follow_edited_sheets(@books.shop) }
   @notice = :reloaded(changed, could_undo and @books.latest() is none)
 }
 
@@ -152,7 +152,7 @@ spec fn App.is_up_to_date(self) -> Bool {
 }
 
 fn App.back_to_list(edit self, take notice: Notice) {
-  if edit @search is some(current) { current.restock(@books.shop) }
+  if edit @search is some(current) { current.follow_stock_change(@books.shop) }
   (@question, @notice) = (none, notice)
 }
 

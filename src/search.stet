@@ -100,7 +100,7 @@ pub fn Search.set_batch(edit self, batch: Batch) {
   claim identical(@opened?.found, (old @opened)?.found)
 
   was_open = @opened.take()
-  @list_again(batch, @is_makeable_only)
+  @list_again(@shop, Job { ..@job, batch }, @is_makeable_only, @selected_recipe())
   if was_open is some(open) {
     tub = open.ways[open.chosen].tub
     ways = shelf.ways(@shop.value, @recipe_of(open.found.swatch).formula, batch)
@@ -165,30 +165,33 @@ pub fn Search.batch_for_whole_tub(self) -> Batch? {
 pub fn Search.toggle_makeable_only(edit self) {
   claim @is_makeable_only != old @is_makeable_only and identical(@job, old @job)
 
-  @list_again(@job.batch, not @is_makeable_only)
+  @list_again(@shop, @job, not @is_makeable_only, @selected_recipe())
 }
 
-// Goes back to the list, for a shop whose stock may have changed.
-pub fn Search.restock(edit self, take stocked: Frozen<Shop>) {
+// Goes back to the list after a mix, a leftover or an undo. Only the inks and the tubs may differ,
+// so each recipe has the position that it had.
+pub fn Search.follow_stock_change(edit self, take stocked: Frozen<Shop>) {
   claim identical(@shop.value, stocked.value) and @opened is none
   claim identical(@job, old @job) and @is_makeable_only == old @is_makeable_only
 
-  listings = list(stocked.value, @job, @is_makeable_only)
-  @selected = @place_in(listings)
-  (@shop, @listings, @opened) = (stocked, Frozen.of(listings), none)
+  @list_again(stocked, @job, @is_makeable_only, @selected_recipe())
 }
 
-// Lists the same job in a shop that's been edited. Its recipes may have moved, and its names may be
-// in another case or spacing.
-pub fn Search.move_to(edit self, take edited: Frozen<Shop>) {
+// Lists the same job after the printer has edited the sheets. Recipes may have moved, and names may
+// be in another case or spacing, so the selected recipe and the fabric are found again by name.
+pub fn Search.follow_edited_sheets(edit self, take edited: Frozen<Shop>) {
   claim identical(@shop.value, edited.value) and @opened is none
   claim @is_same_job_as(old self)
   claim if edited.find_fabric((old @job).fabric) is some(spelling) { @job.fabric == spelling }
 
-  recipe = @selected_recipe_in(edited.value)
+  recipe = if @selected_recipe() is some(id) {
+    edited.find_recipe(@shop.recipes[id].name)
+  } else {
+    none
+  }
+
   fabric = edited.find_fabric(@job.fabric) else @job.fabric
-  self = Search.new(edited, Job { ..@job, fabric }, @is_makeable_only)
-  @selected = place_of(recipe, @listings.value)
+  @list_again(edited, Job { ..@job, fabric }, @is_makeable_only, recipe)
 }
 
 // Whether the color, the amount, the fabric and the filter are the same, however the fabric is
@@ -199,26 +202,17 @@ pub spec fn Search.is_same_job_as(self, other: Search) -> Bool {
     and @is_makeable_only == other.is_makeable_only
 }
 
-fn Search.selected_recipe_in(self, edited: Shop) -> RecipeId? {
-  listing = try @listings.value.get(@selected)
-  edited.find_recipe(@recipe_of(listing.found.swatch).name)
-}
+fn Search.selected_recipe(self) -> RecipeId? { @listings.value.get(@selected)?.found.swatch.recipe }
 
-fn Search.list_again(edit self, batch: Batch, is_makeable_only: Bool) {
-  proved require @opened is none or batch == @job.batch
-
-  listings = list(@shop.value, Job { ..@job, batch }, is_makeable_only)
-  @selected = @place_in(listings)
-  @job.batch = batch
-  @is_makeable_only = is_makeable_only
-  @listings = Frozen.of(listings)
-}
-
-fn Search.place_in(self, listings: [Listing]) -> Size {
-  place_of(@listings.value.get(@selected)?.found.swatch.recipe, listings)
-}
-
-// The same recipe stays selected in a new list if it's still listed. Otherwise the closest one is.
-fn place_of(recipe: RecipeId?, listings: [Listing]) -> Size {
-  listings.find_where(listing => listing.found.swatch.recipe == recipe) else 0
+// Builds a new list, with nothing opened. It selects `recipe`, which is a position in `stocked`, if
+// that's listed, and otherwise the closest.
+fn Search.list_again(
+  edit self,
+  take stocked: Frozen<Shop>,
+  take job: Job,
+  is_makeable_only: Bool,
+  recipe: RecipeId?,
+) {
+  self = Search.new(stocked, job, is_makeable_only)
+  @selected = @listings.value.find_where(listing => listing.found.swatch.recipe == recipe) else 0
 }

@@ -59,7 +59,7 @@ test "the batch for a whole tub is the opened recipe's, and not the selected one
   expect search.names() == ["Sky", "Rose"] and search.batch_for_whole_tub() == 666.7
 }
 
-fn Search.read(edit self, texts: Sheets) { @move_to(Frozen.of(texts.to_shop())) }
+fn Search.read(edit self, texts: Sheets) { @follow_edited_sheets(Frozen.of(texts.to_shop())) }
 
 test "in an edited shop, the recipe of the same name stays selected, whatever its case or row" {
   var search = teal_on("Black", 500)
