@@ -91,9 +91,13 @@ fn Way.rank(self) -> (Int, Int, Int) { (@lack, -@plan.from_leftover.units, @tub 
 
 // Returns the fresh mix, and one for each tub that can be turned into the recipe, in order of rank.
 pub fn ways(stocked: Shop, recipe: Formula, batch: Batch) -> List<Way> {
-  claim every way in result { is_sound(way, stocked, recipe, batch) }
-  claim every way in result { way.obstacles == obstacles(way.plan, stocked.inks) }
-  claim every way in result { is_a_way(way, stocked, recipe, batch) }
+  // All but the last of these claims are promises, which README.md gives the printer.
+  //
+  // Each way makes the recipe, and has an obstacle just when it can't be made.
+  claim every way in result { keeps_the_mixing_rules(way, stocked, recipe, batch) }
+
+  // What it's said to lack is just what its own plan lacks, so a shortage is exact.
+  claim every way in result { is_worked_out_from_shop(way, stocked, recipe, batch) }
 
   // A way is never short of ink just because of how it was rounded.
   claim every way in result {
@@ -115,19 +119,17 @@ pub fn ways(stocked: Shop, recipe: Formula, batch: Batch) -> List<Way> {
     }
   }
 
-  // They're in order, and no way lacks less than the first.
+  // They're in order, and no way lacks less than the first. So if any can be made then the first
+  // can, which is the one that a recipe opens at.
   claim every i in 1..result.size { may_precede(result[i - 1], result[i]) }
   claim every way in result { may_precede(result[0], way) }
-  claim is_best_of(stocked.tubs.size, result[0], stocked, recipe, batch)
 
-  // If any of them can be made then the first can, which is the one that a recipe opens at.
-  claim every way in result {
-    if way.obstacles.is_empty() { result[0].obstacles.is_empty() }
-  }
+  // This is only a step in the proof of `supply`, which finds the same first way without sorting.
+  claim is_best_of(stocked.tubs.size, result[0], stocked, recipe, batch)
 
   var found: List<Way> = [Way.new(none, mix.fresh(recipe, batch, stocked.inks), stocked.inks)]
   for at, tub in stocked.tubs {
-    invariant every way in found { is_sound(way, stocked, recipe, batch) }
+    invariant every way in found { keeps_the_mixing_rules(way, stocked, recipe, batch) }
 
     plan = mix.from_leftover(recipe, batch, tub.leftover, stocked.inks) else continue
     found.push(Way.new(at, plan, stocked.inks))
@@ -136,48 +138,9 @@ pub fn ways(stocked: Shop, recipe: Formula, batch: Batch) -> List<Way> {
   found.sorted_by(way => way.rank())
 }
 
-// Whether one way lacks less than another, or as much while it uses more leftover, or as much of
-// both while its tub is no later.
-pub spec fn may_precede(one: Way, other: Way) -> Bool {
-  if one.lack != other.lack { return one.lack < other.lack }
-  if one.plan.from_leftover != other.plan.from_leftover {
-    return one.plan.from_leftover > other.plan.from_leftover
-  }
-
-  (one.tub else 0) <= (other.tub else 0)
-}
-
-// Whether a way is the one that its tub gives, or the fresh one, with its own obstacles and lack.
-pub spec fn is_a_way(way: Way, stocked: Shop, recipe: Formula, batch: Batch) -> Bool {
-  has_its_plan = match way.tub {
-    none => way.plan == mix.fresh(recipe, batch, stocked.inks)
-    some(at) => stocked.tubs.get(at) is some(tub)
-      and way.plan == mix.from_leftover(recipe, batch, tub.leftover, stocked.inks)
-  }
-
-  has_its_plan
-    and way.obstacles == obstacles(way.plan, stocked.inks)
-    and way.lack == lack_of(way.plan.additions, stocked.inks)
-}
-
-// Whether a way comes first among the fresh mix and those from the first `count` tubs.
-pub spec fn is_best_of(
-  count: Int,
-  best: Way,
-  stocked: Shop,
-  recipe: Formula,
-  batch: Batch,
-) -> Bool {
-  is_a_way(best, stocked, recipe, batch) and every way: Way {
-    if is_a_way(way, stocked, recipe, batch) and (way.tub else -1) < count {
-      may_precede(best, way)
-    }
-  }
-}
-
 // Whether a way is for this batch, starts from as much as fits of the tub that it names, and has no
 // obstacle just when it can be made.
-pub spec fn is_sound(way: Way, stocked: Shop, recipe: Formula, batch: Batch) -> Bool {
+pub spec fn keeps_the_mixing_rules(way: Way, stocked: Shop, recipe: Formula, batch: Batch) -> Bool {
   is_from_its_tub = match way.tub {
     // No leftover is used, so any formula will do for it.
     none => way.plan.from_leftover == 0 and mix.makes(way.plan, recipe, recipe)
@@ -193,9 +156,54 @@ pub spec fn is_sound(way: Way, stocked: Shop, recipe: Formula, batch: Batch) -> 
     and way.obstacles.is_empty() == can_be_made(way.plan, stocked.inks)
 }
 
+// Whether a way has the very plan that mix.stet gives for its tub, or for none, with that plan's
+// obstacles and lack. This says where a way comes from, and the one above says that it's right.
+pub spec fn is_worked_out_from_shop(
+  way: Way,
+  stocked: Shop,
+  recipe: Formula,
+  batch: Batch,
+) -> Bool {
+  has_its_plan = match way.tub {
+    none => way.plan == mix.fresh(recipe, batch, stocked.inks)
+    some(at) => stocked.tubs.get(at) is some(tub)
+      and way.plan == mix.from_leftover(recipe, batch, tub.leftover, stocked.inks)
+  }
+
+  has_its_plan
+    and way.obstacles == obstacles(way.plan, stocked.inks)
+    and way.lack == lack_of(way.plan.additions, stocked.inks)
+}
+
+// Whether one way lacks less than another, or as much while it uses more leftover, or as much of
+// both while its tub is no later.
+pub spec fn may_precede(one: Way, other: Way) -> Bool {
+  if one.lack != other.lack { return one.lack < other.lack }
+  if one.plan.from_leftover != other.plan.from_leftover {
+    return one.plan.from_leftover > other.plan.from_leftover
+  }
+
+  (one.tub else 0) <= (other.tub else 0)
+}
+
+// Whether a way comes first among the fresh mix and those from the first `count` tubs.
+pub spec fn is_best_of(
+  count: Int,
+  best: Way,
+  stocked: Shop,
+  recipe: Formula,
+  batch: Batch,
+) -> Bool {
+  is_worked_out_from_shop(best, stocked, recipe, batch) and every way: Way {
+    if is_worked_out_from_shop(way, stocked, recipe, batch) and (way.tub else -1) < count {
+      may_precede(best, way)
+    }
+  }
+}
+
 // A way that can be made never takes more of an ink or of its tub than there is.
 pub proof fn there_is_enough(way: Way, stocked: Shop, recipe: Formula, batch: Batch) {
-  require is_sound(way, stocked, recipe, batch) and way.obstacles.is_empty()
+  require keeps_the_mixing_rules(way, stocked, recipe, batch) and way.obstacles.is_empty()
   claim every id, ink in stocked.inks { shop.added_of(id, way.plan.additions) <= ink.stock.units }
   claim if way.tub is some(at) { way.plan.from_leftover <= stocked.tubs[at].leftover.weight }
 }
