@@ -249,7 +249,7 @@ fn top_up(
     }
   }
 
-  var lacking = List<i128>()
+  var lacking = List<i128>(), additions = List<Addition>()
   for at, wanted in recipe.ingredients {
     // What the inks lack comes to the batch less the leftover, which is why the weights add up.
     invariant lacking.sum()
@@ -264,6 +264,13 @@ fn top_up(
     share = i128(batch.units) * wanted.parts * held_total
     brought = i128(used.units) * held[at] * recipe.total
     lacking.push(share - brought)
+
+    // Its weight has to wait until all of the shares have been rounded together.
+    additions.push(Addition {
+      ink: wanted.ink,
+      weight: 0,
+      is_half_in_leftover: 2 * brought >= share,
+    })
   }
 
   stocks = recipe.ingredients.map(wanted => inks[wanted.ink].stock.units)
@@ -273,15 +280,7 @@ fn top_up(
     batch.units - used.units,
     stocks,
   )
-  var additions = List<Addition>()
-  for at, wanted in recipe.ingredients {
-    invariant additions.size == at
-
-    weight = Tenths.units(tenths[at])
-    brought = i128(used.units) * held[at] * recipe.total
-    is_half_in_leftover = brought >= lacking[at]
-    additions.push(Addition { ink: wanted.ink, weight, is_half_in_leftover })
-  }
+  for at, edit addition in additions { addition.weight = Tenths.units(tenths[at]) }
 
   made = Mix { batch, from_leftover: used, additions }
   prove every i, addition in made.additions {
