@@ -112,6 +112,14 @@ test "a leftover goes in a new tub, which the recipe can then be made from" {
   }
 }
 
+test "a new tub goes below any blank rows" {
+  run_as_written()
+  io.save("shop/tubs.csv", "{sample.tubs},,\n,,\n")
+  var run = start()
+  run.keep("Harbor Teal", "180", "D1")
+  expect files().tubs == "{sample.tubs},,\n,,\nD1,Harbor Teal,180.0\n"
+}
+
 test "a tub of another recipe is refused, and one of this recipe is added to" {
   var run = start()
   run.keep("Harbor Teal", "180", "D1")

@@ -1,4 +1,4 @@
-// A small shop, and a slow, plain version of the rules in NOTES.md to compare the program with.
+// A small shop, and a slow, plain version of the rules to compare the program with.
 // It mustn't call the program's mixing, stock or ranking code. Weights are in tenths of a gram.
 import random { Rng }
 import ./color { Difference, Lab }

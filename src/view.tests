@@ -167,6 +167,18 @@ test "an ink that's too little to weigh is named in the list, the ways and the s
   expect rows.has("Green 0.0 g 0.3 g [red] under 0.1 g: mix more")
 }
 
+test "README's job has the weights that it shows" {
+  rows = play(sample, "teal\r750\r{down}\r\r").rows()
+  expect rows.last_items(7)[..6] == [
+    "Ingredient Add Scale reads",
+    "A3 (Lagoon) 265.5 g 265.5 g the whole tub",
+    "Mixing White 238.8 g 504.3 g 9,200.0 g on the shelf",
+    "Process Blue 184.7 g 689.0 g 2,200.0 g on the shelf",
+    "Green 49.7 g 738.7 g 120.0 g on the shelf",
+    "Black 11.3 g 750.0 g 2,600.0 g on the shelf",
+  ]
+}
+
 test "README's job opens Harbor Teal, which keeps its own weights once it can't be made" {
   expect play(sample, "teal\r750\r{down}\r\r", wide).rows()[1].starts_with("Harbor Teal: ")
 
