@@ -255,6 +255,8 @@ fn top_up(
     invariant lacking.sum()
       == batch.units * recipe.ingredients[..at].sum(done => done.parts) * held_total
         - used.units * held[..at].sum() * recipe.total
+
+    // Each ink lacks its exact share, less what the leftover brings of it.
     invariant every i in 0..at {
       lacking[i]
         == batch.units * recipe.ingredients[i].parts * held_total

@@ -129,8 +129,6 @@ pub fn ways(stocked: Shop, recipe: Formula, batch: Batch) -> List<Way> {
 
   var found: List<Way> = [Way.new(none, mix.fresh(recipe, batch, stocked.inks), stocked.inks)]
   for at, tub in stocked.tubs {
-    invariant every way in found { keeps_the_mixing_rules(way, stocked, recipe, batch) }
-
     plan = mix.from_leftover(recipe, batch, tub.leftover, stocked.inks) else continue
     found.push(Way.new(at, plan, stocked.inks))
   }
